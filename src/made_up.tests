@@ -1,6 +1,7 @@
 // Made-up timbers whose years are known, and a reference chronology for the forest they grew in.
 import random
-import ./series { Width }
+import ./series { Series, Width }
+import ./sliding { Chronology }
 
 pub const reference_first_year = 1200
 pub const reference_last_year = 1599
@@ -32,4 +33,8 @@ pub fn timber_widths(forest: Int, last_year: Int, rings: Size, noise: F64 = 0.1)
   }
 
   widths
+}
+
+pub fn chronology(widths: [Width]) -> Chronology {
+  Chronology { first_year: reference_first_year, series: Series.detrend(widths) }
 }

@@ -1,0 +1,91 @@
+// Slides a timber along a reference chronology, and scores each position.
+import ./series { Series }
+
+// Years are numbered as astronomers do, so 1 BC is year 0.
+pub data Chronology { first_year: i32, series: Series }
+
+pub fn Chronology.last_year(self) -> Int { Int(@first_year) + @series.size() - 1 }
+
+// Chance gives handsome correlations over fewer rings than this, so those positions aren't tried.
+pub const min_overlap = 50
+
+// Scores are rounded down to two places, so the figure that a dater sees is the one that's judged.
+pub type Score = Decimal(2)
+
+// A perfect correlation has an infinite t-value, which is scored as this.
+const max_t = 999.0
+
+pub data Match {
+  year: Int,     // the year of the outermost ring
+  overlap: Int,  // how many rings lie within the reference
+  r: Score,      // Pearson's correlation between the two series of indices
+  t: Score,      // Student's t for that correlation and overlap
+}
+
+// Tries each year for the outermost ring, including those that put part of the timber outside the
+// reference. A position where either series doesn't vary has no score, and is left out.
+pub fn slide(timber: Series, reference: Chronology) -> List<Match> {
+  claim every found in result {
+    found.overlap >= min_overlap and found.overlap == years_in_common(timber, reference, found.year)
+  }
+
+  var matches = List<Match>()
+  for year in Int(reference.first_year)..reference.last_year() + timber.size() {
+    if match_at(timber, reference, year) is some(found) { matches.push(found) }
+  }
+
+  matches
+}
+
+// The timber's rings, less those that lie before or after the reference.
+spec fn years_in_common(timber: Series, reference: Chronology, year: Int) -> Int {
+  before = max(reference.first_year - (year - timber.widths.size + 1), 0)
+  after = max(year - (reference.first_year + reference.series.widths.size - 1), 0)
+  timber.widths.size - before - after
+}
+
+fn match_at(timber: Series, reference: Chronology, year: Int) -> Match? {
+  innermost_year = year - timber.size() + 1
+  first_shared_year = max(innermost_year, Int(reference.first_year))
+  overlap = min(year, reference.last_year()) - first_shared_year + 1
+  if overlap < min_overlap { return none }
+
+  in_timber = first_shared_year - innermost_year
+  in_reference = first_shared_year - reference.first_year
+  r = try correlation(
+    timber.indices[in_timber..in_timber + overlap],
+    reference.series.indices[in_reference..in_reference + overlap],
+  )
+
+  Match { year, overlap, r: score(r), t: score(t_value(r, overlap)) }
+}
+
+// Pearson's r, or none if either side doesn't vary. The sums are exact.
+fn correlation(xs: [Int], ys: [Int]) -> F64? {
+  require xs.size == ys.size
+
+  var sum_x = 0, sum_y = 0, sum_xx = 0, sum_yy = 0, sum_xy = 0
+  for at, x in xs {
+    y = ys[at]
+    sum_x += x
+    sum_y += y
+    sum_xx += x * x
+    sum_yy += y * y
+    sum_xy += x * y
+  }
+
+  count = i128(xs.size)
+  spread_x = count * sum_xx - i128(sum_x) * sum_x
+  spread_y = count * sum_yy - i128(sum_y) * sum_y
+  if spread_x == 0 or spread_y == 0 { return none }
+  F64(count * sum_xy - i128(sum_x) * sum_y) / (F64(spread_x) * F64(spread_y)).sqrt()
+}
+
+fn t_value(r: F64, overlap: Int) -> F64 {
+  if r.abs() >= 1.0 { return max_t.copysign(r) }
+  (r * (F64(overlap - 2) / (1.0 - r * r)).sqrt()).clamp(-max_t, max_t)
+}
+
+fn score(value: F64) -> Score {
+  Score.from_float(value, :floor) else panic("scores are small and finite")
+}

@@ -1,0 +1,60 @@
+import ./legacy { Legacy }
+import ./made_up { chronology, reference_first_year, reference_widths, timber_widths }
+import ./series { Width }
+
+fn matches_of(timber: [Width], reference: [Width]) -> List<Match> {
+  slide(Series.detrend(timber), chronology(reference))
+}
+
+fn best_of(timber: [Width], reference: [Width]) -> Match {
+  matches_of(timber, reference).max_by(found => found.t) else panic("nothing was scored")
+}
+
+expect correlation([1, 2, 3, 4], [1, 3, 2, 4]) == 0.8
+expect correlation([1, 2, 3], [6, 4, 2]) == -1.0
+expect correlation([1, 2, 3], [5, 5, 5]) is none and correlation([5, 5, 5], [1, 2, 3]) is none
+
+expect t_value(0.6, 66).is_near(6.0, 1e-12) and t_value(-0.6, 66).is_near(-6.0, 1e-12)
+expect t_value(1.0, 50) == max_t and t_value(-1.0, 50) == -max_t
+expect t_value(0.999999999, 50) == max_t
+expect score(5.999) == 5.99 and score(-0.001) == -0.01
+
+test "every year that leaves 50 rings in the reference is tried, once" {
+  matches = matches_of(timber_widths(1, 1450, 80), reference_widths(1))
+  expect matches.map(found => found.year) == List.filled_by(381, at => 1249 + at)
+  expect matches[0].overlap == 50 and matches[30].overlap == 80 and matches[380].overlap == 50
+}
+
+test "a timber that's short or doesn't vary has no matches" {
+  expect matches_of(timber_widths(1, 1450, each(0, 1, 49)), reference_widths(1)).is_empty()
+  expect matches_of(List.filled(80, 0.1), reference_widths(1)).is_empty()
+}
+
+test "the best match is the outermost ring's year, even past an end of the reference" {
+  (year, overlap) = each((1249, 50), (1299, 100), (1450, 100), (1599, 100), (1600, 99), (1649, 50))
+  best = best_of(timber_widths(1, year, 100), reference_widths(1))
+  expect best.year == year and best.overlap == overlap
+}
+
+test "a timber may be longer than the reference" {
+  best = best_of(timber_widths(1, 1650, 500), reference_widths(1))
+  expect best.year == 1650 and best.overlap == 400
+}
+
+test "the reference matches itself perfectly" {
+  best = best_of(reference_widths(1), reference_widths(1))
+  expect best.year == 1599 and best.r == 1.0 and best.t == 999.0
+}
+
+test "the old module's best year has the best score here too, even if it's poor" (
+  forest: u8,
+  timber_forest: u8,
+  extra_rings: u8,
+) {
+  reference = reference_widths(forest)
+  timber = timber_widths(timber_forest, 1450, 50 + Int(extra_rings), noise: 0.3)
+  former = Legacy.date(timber, reference, reference_first_year) else panic("nothing was scored")
+  best = best_of(timber, reference)
+  expect best.t == score(former.t)
+  expect matches_of(timber, reference).any(found => found.year == former.year and found.t == best.t)
+}
