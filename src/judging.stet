@@ -1,0 +1,87 @@
+// Decides whether the matches give a date. README.md explains the thresholds.
+import ./sliding { Match, Score, min_overlap }
+
+pub const min_t: Score = 6.0
+
+// A rival is nearly tied with the best match if it reaches this much of its t-value.
+pub const near_tie_percent = 75
+
+pub type Verdict = dated(best: Match) | undated(Doubt)
+
+pub type Doubt =
+  | nothing_scored
+  | weak(best: Match)
+  | near_tie(best: Match, rival: Match)
+  | longer_rival(best: Match, rival: Match)
+
+fn is_convincing(found: Match) -> Bool { found.overlap >= min_overlap and found.t >= min_t }
+
+fn is_nearly_tied(best: Match, rival: Match) -> Bool {
+  rival.year != best.year and rival.t * 100 >= best.t * near_tie_percent
+}
+
+fn is_longer_and_convincing(best: Match, rival: Match) -> Bool {
+  rival.overlap > best.overlap and is_convincing(rival)
+}
+
+// README.md's rules, with their own figures, so that a slip in the code above can't change both.
+pub spec fn convinces(found: Match) -> Bool { found.overlap >= 50 and found.t >= 6.0 }
+
+pub spec fn clearly_wins(best: Match, matches: [Match]) -> Bool {
+  convinces(best) and every other in matches {
+    (other == best or (other.year != best.year and other.t.units * 4 < best.t.units * 3))
+      and not (convinces(other) and other.overlap > best.overlap)
+  }
+}
+
+pub fn judge(matches: [Match]) -> Verdict {
+  // A match gives the date if it clearly wins, and not otherwise.
+  claim if result is :dated(best) { matches.has(best) and convinces(best) }
+  claim if result is :dated(best) {
+    every other in matches {
+      other.year == best.year or other.t.units * 4 < best.t.units * 3
+    }
+  }
+
+  claim every found in matches {
+    if clearly_wins(found, matches) { result == :dated(found) }
+  }
+
+  // No date overrules a convincing match that rests on more rings, whatever their scores.
+  claim if result is :dated(best) {
+    every other in matches {
+      if convinces(other) { other.overlap <= best.overlap }
+    }
+  }
+
+  // The reason that's given is true.
+  claim match result {
+    :dated(_) => true
+    :undated(:nothing_scored) => matches.is_empty()
+    :undated(:weak(best)) => matches.has(best)
+      and not convinces(best)
+      and every other in matches { other.t <= best.t }
+    :undated(:near_tie(best, rival)) => matches.has(best)
+      and matches.has(rival)
+      and rival.year != best.year
+      and rival.t.units * 4 >= best.t.units * 3
+    :undated(:longer_rival(best, rival)) =>
+      matches.has(best) and matches.has(rival) and convinces(rival) and rival.overlap > best.overlap
+  }
+
+  ranked = ranking(matches)
+  best = ranked.first() else return :undated(:nothing_scored)
+  if not is_convincing(best) { return :undated(:weak(best)) }
+  if ranked.first_where(other => is_nearly_tied(best, other)) is some(rival) {
+    return :undated(:near_tie(best, rival))
+  }
+
+  if ranked.first_where(other => is_longer_and_convincing(best, other)) is some(rival) {
+    return :undated(:longer_rival(best, rival))
+  }
+
+  :dated(best)
+}
+
+// From the highest t-value down. Equal scores keep their order.
+pub fn ranking(matches: [Match]) -> List<Match> { matches.sorted_by(found => -found.t.units) }

@@ -1,0 +1,31 @@
+fn match_of(year: Int, t: Score, overlap: Int = 100) -> Match { Match { year, overlap, r: 0.5, t } }
+
+expect judge([]) == :undated(:nothing_scored)
+
+test "a t-value of 6 over 50 rings is just enough" {
+  enough = match_of(1450, 6.0, overlap: 50)
+  expect judge([enough]) == :dated(enough)
+
+  too_little = each(match_of(1450, 5.99), match_of(1450, 20.0, overlap: 49), match_of(1450, -9.0))
+  expect judge([too_little]) == :undated(:weak(too_little))
+}
+
+test "a rival with three quarters of the best t-value is nearly tied" {
+  best = match_of(1450, 8.0)
+  expect judge([match_of(1300, 5.99), best]) == :dated(best)
+
+  rival = match_of(1451, each<Score>(6.0, 7.99, 8.0))
+  expect judge([match_of(1300, 2.0), best, rival]) == :undated(:near_tie(best, rival))
+}
+
+test "a shorter overlap doesn't beat a convincing longer one, however high it scores" {
+  handsome = match_of(1640, 40.0, overlap: 60)
+  long = match_of(1450, 6.0)
+  expect judge([long, handsome]) == :undated(:longer_rival(handsome, long))
+  expect judge([match_of(1450, 5.99), handsome]) == :dated(handsome)
+}
+
+test "a long match far ahead of a convincing shorter one gives the date" {
+  long = match_of(1450, 12.0)
+  expect judge([match_of(1640, 7.0, overlap: 60), long]) == :dated(long)
+}
