@@ -1,0 +1,39 @@
+// Dates a timber, and checks the answer against the old module.
+import ./judging { Doubt, judge, ranking }
+import ./legacy { Legacy }
+import ./series { Series }
+import ./sliding { Chronology, Match, slide }
+
+pub type Outcome =
+  | dated(best: Match)
+  | undated(Doubt)
+  | disputed(best: Match, old_year: Int?)  // The old module gives another year, or none.
+
+pub data Finding { outcome: Outcome, ranked: List<Match> }
+
+pub fn date(timber: Series, reference: Chronology) -> Finding {
+  // No year is given unless it was judged the winner, and the old module gives it too.
+  claim if result.outcome is :dated(best) {
+    judge(slide(timber, reference)) == :dated(best) and old_year returned some(best.year)
+  }
+
+  // A winner is only held back if the old module differs.
+  claim if result.outcome is :undated(doubt) { judge(slide(timber, reference)) == :undated(doubt) }
+  claim if result.outcome is :disputed(best, year) { old_year returned year and year != best.year }
+
+  matches = slide(timber, reference)
+  outcome: Outcome = match judge(matches) {
+    :undated(doubt) => :undated(doubt)
+    :dated(best) => {
+      year = old_year(timber, reference)
+      if year == best.year { :dated(best) } else { :disputed(best, year) }
+    }
+  }
+
+  Finding { outcome, ranked: ranking(matches) }
+}
+
+// This is the program's only use of the old sliding correlation.
+fn old_year(timber: Series, reference: Chronology) -> Int? {
+  Legacy.date(timber.widths, reference.series.widths, reference.first_year)?.year
+}

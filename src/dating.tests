@@ -1,0 +1,81 @@
+import ./legacy { OldDate }
+import ./made_up { chronology, reference_first_year, reference_widths, timber_widths }
+import ./series { Width }
+
+fn outcome_of(timber: [Width], reference: [Width]) -> Outcome {
+  date(Series.detrend(timber), chronology(reference)).outcome
+}
+
+fn year_of(timber: [Width], reference: [Width]) -> Int? {
+  if outcome_of(timber, reference) is :dated(best) { best.year } else { none }
+}
+
+// Overwrites the end of the reference with the timber's first rings, which then match perfectly.
+fn with_copy_at_end(reference: [Width], timber: [Width], rings: Size) -> List<Width> {
+  reference[..reference.size - rings] + timber[..rings]
+}
+
+test "old and new both give a sound timber its true year" (forest: u8, end: u8, extra_rings: u8) {
+  year = 1290 + Int(end) * 5 / 4  // Some timbers run past each end of the reference.
+  timber = timber_widths(forest, year, 90 + Int(extra_rings))
+  reference = reference_widths(forest)
+  expect year_of(timber, reference) == year
+  expect Legacy.date(timber, reference, reference_first_year)?.year == year
+}
+
+test "a noisy timber gets its true year or none, and the old module never disputes it" {
+  var dated = 0
+  for forest in 0..200 {
+    year = 1260 + forest * 17 % 380
+    timber = timber_widths(forest, year, 60 + forest % 100, noise: 0.3)
+    match outcome_of(timber, reference_widths(forest)) {
+      :dated(best) => {
+        expect best.year == year
+        dated += 1
+      }
+      :undated(_) => {}
+      :disputed(best, other) => panic("{best.year} was disputed, with {other else 0}")
+    }
+  }
+
+  // These timbers have to lie on both sides of the thresholds, or the test shows little.
+  expect 50 <= dated <= 150
+}
+
+test "timbers from another forest are left undated" {
+  for forest in 0..200 {
+    timber = timber_widths(forest + 1000, 1450, 50 + forest)
+    expect outcome_of(timber, reference_widths(forest)) is :undated(:weak(_))
+  }
+}
+
+test "losing or adding outer rings moves the date by just that many years" {
+  timber = timber_widths(1, 1450, 120)
+  expect year_of(timber[..119], reference_widths(1)) == 1449
+  expect year_of(timber + [1.0], reference_widths(1)) == 1451
+  expect year_of(timber[1..], reference_widths(1)) == 1450
+}
+
+test "a perfect correlation over a short overlap loses to the true long match" {
+  timber = timber_widths(1, 1450, 150, noise: 0.2)
+  expect year_of(timber, with_copy_at_end(reference_widths(1), timber, each(10, 30, 49))) == 1450
+}
+
+test "one that's long enough to be tried still doesn't get the date" {
+  timber = timber_widths(1, 1450, 150, noise: 0.2)
+  outcome = outcome_of(timber, with_copy_at_end(reference_widths(1), timber, 50))
+  expect outcome is :undated(:longer_rival(Match { year: 1699, .. }, Match { year: 1450, .. }))
+}
+
+test "a reference that repeats itself leaves the timber undated" {
+  half = reference_widths(1)[..200]
+  outcome = outcome_of(timber_widths(1, 1350, 100), half + half)
+  expect outcome is :undated(:near_tie(Match { year: 1350, .. }, Match { year: 1550, .. }))
+}
+
+test "no date is given if the old module is one year off, or has none" {
+  year = each<Int?>(1449, 1451, none)
+  Legacy.date.answer_next(year.map(given => OldDate { year: given, t: 9.0 }))
+  outcome = outcome_of(timber_widths(1, 1450, 100), reference_widths(1))
+  expect outcome is :disputed(best, other) and best.year == 1450 and other == year
+}
