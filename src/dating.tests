@@ -49,6 +49,21 @@ test "timbers from another forest are left undated" {
   }
 }
 
+test "two freak rings that line up aren't a date, though their t-value is high" {
+  for forest in 0..200 {
+    var timber = timber_widths(forest + 1000, 1450, 100), reference = reference_widths(forest)
+    timber[40] *= 10.0
+    reference[200] *= 10.0
+    expect outcome_of(timber, reference) is :undated(:weak(best)) and best.t >= 6.0
+  }
+}
+
+test "an absent ring that's written as 0 keeps the date" {
+  var timber = timber_widths(1, 1450, 120)
+  timber[60] = 0.0
+  expect year_of(timber, reference_widths(1)) == 1450
+}
+
 test "losing or adding outer rings moves the date by just that many years" {
   timber = timber_widths(1, 1450, 120)
   expect year_of(timber[..119], reference_widths(1)) == 1449

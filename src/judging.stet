@@ -2,6 +2,7 @@
 import ./sliding { Match, Score, min_overlap }
 
 pub const min_t: Score = 6.0
+pub const min_rank_t: Score = 5.0
 
 // A rival is nearly tied with the best match if it reaches this much of its t-value.
 pub const near_tie_percent = 75
@@ -14,7 +15,9 @@ pub type Doubt =
   | near_tie(best: Match, rival: Match)
   | longer_rival(best: Match, rival: Match)
 
-fn is_convincing(found: Match) -> Bool { found.overlap >= min_overlap and found.t >= min_t }
+fn is_convincing(found: Match) -> Bool {
+  found.overlap >= min_overlap and found.t >= min_t and found.rank_t >= min_rank_t
+}
 
 fn is_nearly_tied(best: Match, rival: Match) -> Bool {
   rival.year != best.year and rival.t * 100 >= best.t * near_tie_percent
@@ -25,7 +28,9 @@ fn is_longer_and_convincing(best: Match, rival: Match) -> Bool {
 }
 
 // README.md's rules, with their own figures, so that a slip in the code above can't change both.
-pub spec fn convinces(found: Match) -> Bool { found.overlap >= 50 and found.t >= 6.0 }
+pub spec fn convinces(found: Match) -> Bool {
+  found.overlap >= 50 and found.t >= 6.0 and found.rank_t >= 5.0
+}
 
 pub spec fn clearly_wins(best: Match, matches: [Match]) -> Bool {
   convinces(best) and every other in matches {

@@ -1,4 +1,6 @@
-fn match_of(year: Int, t: Score, overlap: Int = 100) -> Match { Match { year, overlap, r: 0.5, t } }
+fn match_of(year: Int, t: Score, overlap: Int = 100) -> Match {
+  Match { year, overlap, r: 0.5, t, rank_t: t }
+}
 
 expect judge([]) == :undated(:nothing_scored)
 
@@ -7,6 +9,14 @@ test "a t-value of 6 over 50 rings is just enough" {
   expect judge([enough]) == :dated(enough)
 
   too_little = each(match_of(1450, 5.99), match_of(1450, 20.0, overlap: 49), match_of(1450, -9.0))
+  expect judge([too_little]) == :undated(:weak(too_little))
+}
+
+test "a high t-value also needs a rank t-value of 5" {
+  enough = Match { ..match_of(1450, 12.0), rank_t: 5.0 }
+  expect judge([enough]) == :dated(enough)
+
+  too_little = Match { ..enough, rank_t: 4.99 }
   expect judge([too_little]) == :undated(:weak(too_little))
 }
 

@@ -16,10 +16,11 @@ pub type Score = Decimal(2)
 const max_t = 999.0
 
 pub data Match {
-  year: Int,     // the year of the outermost ring
-  overlap: Int,  // how many rings lie within the reference
-  r: Score,      // Pearson's correlation between the two series of indices
-  t: Score,      // Student's t for that correlation and overlap
+  year: Int,      // the year of the outermost ring
+  overlap: Int,   // how many rings lie within the reference
+  r: Score,       // Pearson's correlation between the two series of indices
+  t: Score,       // Student's t for that correlation and overlap
+  rank_t: Score,  // the same for the indices' ranks, which one freak ring can't carry
 }
 
 // Tries each year for the outermost ring, including those that put part of the timber outside the
@@ -29,9 +30,22 @@ pub fn slide(timber: Series, reference: Chronology) -> List<Match> {
     found.overlap >= min_overlap and found.overlap == years_in_common(timber, reference, found.year)
   }
 
+  timber_ranks = ranks(timber.indices)
+  reference_ranks = ranks(reference.series.indices)
   var matches = List<Match>()
   for year in Int(reference.first_year)..reference.last_year() + timber.size() {
-    if match_at(timber, reference, year) is some(found) { matches.push(found) }
+    overlap = overlap_at(timber, reference, year)
+    if overlap.size < min_overlap { continue }
+
+    r = overlap.correlate(timber.indices, reference.series.indices) else continue
+    rank_r = overlap.correlate(timber_ranks, reference_ranks) else panic("ranks vary if indices do")
+    matches.push(Match {
+      year,
+      overlap: overlap.size,
+      r: score(r),
+      t: score(t_value(r, overlap.size)),
+      rank_t: score(t_value(rank_r, overlap.size)),
+    })
   }
 
   matches
@@ -44,20 +58,30 @@ spec fn years_in_common(timber: Series, reference: Chronology, year: Int) -> Int
   timber.widths.size - before - after
 }
 
-fn match_at(timber: Series, reference: Chronology, year: Int) -> Match? {
-  innermost_year = year - timber.size() + 1
+// The years that a timber and a reference share: where they start in each, and how many they are.
+data Overlap { in_timber: Int, in_reference: Int, size: Int }
+
+fn overlap_at(timber: Series, reference: Chronology, outermost_year: Int) -> Overlap {
+  innermost_year = outermost_year - timber.size() + 1
   first_shared_year = max(innermost_year, Int(reference.first_year))
-  overlap = min(year, reference.last_year()) - first_shared_year + 1
-  if overlap < min_overlap { return none }
+  Overlap {
+    in_timber: first_shared_year - innermost_year,
+    in_reference: first_shared_year - reference.first_year,
+    size: min(outermost_year, reference.last_year()) - first_shared_year + 1,
+  }
+}
 
-  in_timber = first_shared_year - innermost_year
-  in_reference = first_shared_year - reference.first_year
-  r = try correlation(
-    timber.indices[in_timber..in_timber + overlap],
-    reference.series.indices[in_reference..in_reference + overlap],
+fn Overlap.correlate(self, timber: [Int], reference: [Int]) -> F64? {
+  correlation(timber[@in_timber..][..@size], reference[@in_reference..][..@size])
+}
+
+// Each value's place in sorted order. Places are doubled, so that ties can share the middle one.
+fn ranks(values: [Int]) -> List<Int> {
+  sorted = values.sorted()
+  values.map(
+    value => sorted.partition_point(other => other < value)
+      + sorted.partition_point(other => other <= value)
   )
-
-  Match { year, overlap, r: score(r), t: score(t_value(r, overlap)) }
 }
 
 // Pearson's r, or none if either side doesn't vary. The sums are exact.
