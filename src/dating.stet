@@ -3,10 +3,12 @@ import ./judging { Doubt, judge, ranking }
 import ./legacy { Legacy }
 import ./series { Series }
 import ./sliding { Chronology, Match, slide }
+import ./slips { Slip, find_slip }
 
 pub type Outcome =
   | dated(best: Match)
   | undated(Doubt)
+  | slipped(best: Match, slip: Slip)
   | disputed(best: Match, old_year: Int?)  // The old module gives another year, or none.
 
 pub data Finding { outcome: Outcome, ranked: List<Match> }
@@ -17,20 +19,24 @@ pub fn date(timber: Series, reference: Chronology) -> Finding {
     judge(slide(timber, reference)) == :dated(best) and old_year returned some(best.year)
   }
 
-  // A winner is only held back if the old module differs.
+  // A winner is only held back if its outer rings have slipped, or the old module differs.
   claim if result.outcome is :undated(doubt) { judge(slide(timber, reference)) == :undated(doubt) }
+  claim if result.outcome is :slipped(best, slip) { find_slip(year: best.year) returned some(slip) }
   claim if result.outcome is :disputed(best, year) { old_year returned year and year != best.year }
 
   matches = slide(timber, reference)
   outcome: Outcome = match judge(matches) {
     :undated(doubt) => :undated(doubt)
-    :dated(best) => {
-      year = old_year(timber, reference)
-      if year == best.year { :dated(best) } else { :disputed(best, year) }
-    }
+    :dated(best) => confirm(timber, reference, best)
   }
 
   Finding { outcome, ranked: ranking(matches) }
+}
+
+fn confirm(timber: Series, reference: Chronology, best: Match) -> Outcome {
+  if find_slip(timber, reference, best.year) is some(slip) { return :slipped(best, slip) }
+  year = old_year(timber, reference)
+  if year == best.year { :dated(best) } else { :disputed(best, year) }
 }
 
 // This is the program's only use of the old sliding correlation.

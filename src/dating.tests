@@ -34,6 +34,7 @@ test "a noisy timber gets its true year or none, and the old module never disput
         dated += 1
       }
       :undated(_) => {}
+      :slipped(best, _) => panic("{best.year} was taken for a miscount")
       :disputed(best, other) => panic("{best.year} was disputed, with {other else 0}")
     }
   }
@@ -62,6 +63,42 @@ test "an absent ring that's written as 0 keeps the date" {
   var timber = timber_widths(1, 1450, 120)
   timber[60] = 0.0
   expect year_of(timber, reference_widths(1)) == 1450
+}
+
+test "rings that were missed or counted twice don't move the date" {
+  var wrong = List<(Int, Int, Int)>()
+  for forest in 0..10 {
+    timber = timber_widths(forest, 1450, 200)
+    reference = reference_widths(forest)
+    for at in 10..=170 by 20 {
+      for miscounted in [
+        timber[..at] + timber[at + 1..],
+        timber[..at] + timber[at + 2..],
+        timber[..at + 1] + timber[at..],
+        timber[..at + 2] + timber[at..],
+      ] {
+        if year_of(miscounted, reference) is some(year) and year != 1450 {
+          wrong.push((forest, at, year))
+        }
+      }
+    }
+  }
+
+  // Forest 0's weather happens to echo itself 115 years apart. Two miscounts in the middle destroy
+  // the true match, and leave that echo with a t-value over 7. README.md warns of such chances.
+  expect wrong == [(0, 90, 1335), (0, 90, 1335)]
+}
+
+test "a missed outer ring is reported with the year that the rings beyond it fit" {
+  last_year = each(1450, 1599, 1610)
+  timber = timber_widths(1, last_year, 200)
+  outcome = outcome_of(timber[..160] + timber[161..], reference_widths(1))
+  expect outcome is :slipped(best, slip) and best.year == last_year - 1 and slip.year == last_year
+}
+
+test "a missed inner ring leaves the outermost ring's date standing" {
+  timber = timber_widths(1, 1450, 200)
+  expect year_of(timber[..20] + timber[21..], reference_widths(1)) == 1450
 }
 
 test "losing or adding outer rings moves the date by just that many years" {

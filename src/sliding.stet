@@ -59,9 +59,9 @@ spec fn years_in_common(timber: Series, reference: Chronology, year: Int) -> Int
 }
 
 // The years that a timber and a reference share: where they start in each, and how many they are.
-data Overlap { in_timber: Int, in_reference: Int, size: Int }
+pub data Overlap { in_timber: Int, in_reference: Int, size: Int }
 
-fn overlap_at(timber: Series, reference: Chronology, outermost_year: Int) -> Overlap {
+pub fn overlap_at(timber: Series, reference: Chronology, outermost_year: Int) -> Overlap {
   innermost_year = outermost_year - timber.size() + 1
   first_shared_year = max(innermost_year, Int(reference.first_year))
   Overlap {
@@ -71,7 +71,7 @@ fn overlap_at(timber: Series, reference: Chronology, outermost_year: Int) -> Ove
   }
 }
 
-fn Overlap.correlate(self, timber: [Int], reference: [Int]) -> F64? {
+pub fn Overlap.correlate(self, timber: [Int], reference: [Int]) -> F64? {
   correlation(timber[@in_timber..][..@size], reference[@in_reference..][..@size])
 }
 
@@ -105,7 +105,7 @@ fn correlation(xs: [Int], ys: [Int]) -> F64? {
   F64(count * sum_xy - i128(sum_x) * sum_y) / (F64(spread_x) * F64(spread_y)).sqrt()
 }
 
-fn t_value(r: F64, overlap: Int) -> F64 {
+pub fn t_value(r: F64, overlap: Int) -> F64 {
   if r.abs() >= 1.0 { return max_t.copysign(r) }
   (r * (F64(overlap - 2) / (1.0 - r * r)).sqrt()).clamp(-max_t, max_t)
 }
