@@ -1,0 +1,75 @@
+// Reads the two input files. A line that's in doubt is refused, since skipping or misreading one
+// would put every later ring in the wrong year.
+import ./series { Width }
+
+pub data Reference { first_year: i32, widths: List<Width> }
+
+pub type Problem = not_a_width | not_a_year_and_width | out_of_sequence(year: Int, expected: Int)
+
+pub type BadInput = no_rings | bad_line(number: Int, problem: Problem)
+
+// One width on each line, from the innermost ring to the outermost.
+pub fn parse_timber(text: Str) -> List<Width> {
+  var widths = List<Width>()
+  for line in data_lines(text) {
+    [word] = line.words else fail line.error(:not_a_width)
+    widths.push(parse_width(word) else fail line.error(:not_a_width))
+  }
+
+  if widths.is_empty() { fail BadInput.no_rings }
+  widths
+}
+
+// A year and its width on each line, for consecutive years.
+pub fn parse_reference(text: Str) -> Reference {
+  var first_year: i32? = none, widths = List<Width>()
+  for line in data_lines(text) {
+    (year, width) = parse_dated_width(line.words) else fail line.error(:not_a_year_and_width)
+    if first_year is some(first) {
+      expected = Int(first) + widths.size
+      if year != expected { fail line.error(:out_of_sequence(year, expected)) }
+    } else {
+      first_year = year
+    }
+
+    widths.push(width)
+  }
+
+  Reference { first_year: first_year else fail BadInput.no_rings, widths }
+}
+
+fn parse_width(word: Str) -> Width? { Width.of(try word.to_float()) }
+
+fn parse_dated_width(words: [Str]) -> (i32, Width)? {
+  [year, width] = words else return none
+  (try i32.of(try year.to_int()), try parse_width(width))
+}
+
+type Line { number: Int, words: List<Str> }
+
+fn Line.error(self, problem: Problem) -> BadInput { :bad_line(@number, problem) }
+
+// Leaves out blank lines, comments and a byte-order mark.
+fn data_lines(text: Str) -> List<Line> {
+  var lines = List<Line>()
+  for index, line in text.trim_prefix("\u{feff}").lines() {
+    (content, _) = line.cut('#')
+    words = content.words().list()
+    if not words.is_empty() { lines.push(Line { number: index + 1, words }) }
+  }
+
+  lines
+}
+
+pub BadInput is Shown {
+  fn text(self) -> LogLine {
+    match self {
+      :no_rings => "there are no ring widths"
+      :bad_line(number, :not_a_width) => "line {number}: expected one width, of 0 or more"
+      :bad_line(number, :not_a_year_and_width) =>
+        "line {number}: expected a year and then a width, of 0 or more"
+      :bad_line(number, :out_of_sequence(year, expected)) =>
+        "line {number}: expected the year {expected}, but found {year}"
+    }
+  }
+}

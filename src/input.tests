@@ -1,0 +1,33 @@
+expect parse_timber("\u{feff}# beam 4\r\n1.25\r\n\r\n\t0 # absent\r\n98") == [1.25, 0.0, 98.0]
+expect parse_timber("# nothing yet\n") fails BadInput.no_rings
+
+test "a timber's line has to be one width" {
+  line = each("-0.1", "nan", "inf", "1e999", "1,25", "wide", "1450 1.2")
+  expect parse_timber("1.0\n\n{line}\n") fails BadInput.bad_line(3, :not_a_width)
+}
+
+test "widths read back as they were written" (first: Width, rest: List<Width>) {
+  widths = [first] + rest
+  expect parse_timber(widths.map(width => "{width}").join("\n")) == widths
+}
+
+test "a reference may start before the common era, and has a year 0" {
+  expect parse_reference("-1 0.9\n0\t1.1 # 1 BC\n1 1\n")
+    == Reference { first_year: -1, widths: [0.9, 1.1, 1.0] }
+  expect parse_reference("-1 0.9\n1 1.1\n") fails BadInput.bad_line(2, :out_of_sequence(1, 0))
+}
+
+expect parse_reference("") fails BadInput.no_rings
+
+test "a reference can't skip a year, repeat one or run backward" {
+  year = each(1202, 1200, 1199)
+  expect parse_reference("1200 1\n{year} 1\n") fails BadInput.bad_line(
+    2,
+    :out_of_sequence(year, 1201),
+  )
+}
+
+test "a reference's line has to be a year and a width" {
+  line = each("1200", "1200 1 1", "1200.5 1", "1200 -1", "AD1200 1", "9223372036854775807 1")
+  expect parse_reference(line) fails BadInput.bad_line(1, :not_a_year_and_width)
+}
