@@ -1,0 +1,65 @@
+// Words a finding for the dater.
+import unicode
+import ./dating { Finding, Outcome }
+import ./judging { Doubt, min_rank_t, min_t, near_tie_percent }
+import ./series { Series }
+import ./sliding { Chronology, Match, min_overlap }
+
+const rivals_shown = 4
+
+pub fn report(timber: Series, reference: Chronology, finding: Finding) -> Text {
+  var text = "{conclusion(finding.outcome)}\n\n"
+  text.add("Timber: {timber.size().with_noun("ring", "rings")}. ")
+  text.add("Reference: {reference.first_year} to {reference.last_year()}.\n")
+  if not finding.ranked.is_empty() {
+    text.add("\n{table_of(finding.ranked.first_items(1 + rivals_shown))}")
+  }
+
+  text
+}
+
+fn conclusion(outcome: Outcome) -> Text {
+  match outcome {
+    :dated(best) =>
+      "Dated: the outermost measured ring grew in {best.year}.\nThe old module agrees."
+    :undated(doubt) => "Undated: {reason(doubt)}"
+    :slipped(best, slip) => "Undated: a ring may have been missed or counted twice.\n"
+      + "The best match is {best.year}, but the last {slip.rings} rings compared fit {slip.year} better."
+    :disputed(best, old_year) => "Undated: the old module disagrees.\n"
+      + "The best match is {best.year}, but the old module gives "
+      + if old_year is some(year) { "{year}." } else { "no year." }
+  }
+}
+
+fn reason(doubt: Doubt) -> Text {
+  match doubt {
+    :nothing_scored => "there's too little to compare.\n"
+      + "A date needs an overlap of {min_overlap} rings, over which both detrended series vary."
+    :weak(best) => "the evidence is weak.\n"
+      + "The best match has t = {best.t} and rank t = {best.rank_t}. "
+      + "A date needs {min_t} and {min_rank_t}."
+    :near_tie(best, rival) => "{best.year} and {rival.year} are nearly tied.\n"
+      + "They have t = {best.t} and {rival.t}. "
+      + "A date needs every rival under {near_tie_percent}% of the best."
+    :longer_rival(best, rival) => "a longer match is convincing too.\n"
+      + "{best.year} scores highest over {best.overlap} rings, "
+      + "but {rival.year} has t = {rival.t} over {rival.overlap}."
+  }
+}
+
+fn table_of(ranked: [Match]) -> Text {
+  var rows: List<List<Text>> = [["", "year", "overlap", "r", "t", "rank t"]]
+  for place, found in ranked {
+    label = if place == 0 { "best" } else { "rival" }
+    rows.push([
+      label,
+      "{found.year}",
+      "{found.overlap}",
+      "{found.r}",
+      "{found.t}",
+      "{found.rank_t}",
+    ])
+  }
+
+  unicode.format_table(rows, [:left, :right, :right, :right, :right, :right])
+}
