@@ -19,6 +19,16 @@ pub type Series { pub readonly widths: List<Width>, pub readonly indices: List<I
 // What was wrong with the old module's series. Rings are numbered from 1.
 pub type BadSeries = wrong_size(rings: Int, indices: Int) | wrong_index(ring: Int, index: Int)
 
+pub BadSeries is Shown {
+  fn text(self) -> LogLine {
+    match self {
+      :wrong_size(rings, indices) => "the old detrending gave {indices} indices for {rings} rings"
+      :wrong_index(ring, index) =>
+        "the old detrending gave ring {ring} the impossible index {index}"
+    }
+  }
+}
+
 pub fn Series.detrend(widths: [Width]) -> Series {
   claim if succeeds { identical(result.widths[..], widths) }
 
