@@ -62,6 +62,10 @@ spec fn years_in_common(timber: Series, reference: Chronology, year: Int) -> Int
 pub data Overlap { in_timber: Int, in_reference: Int, size: Int }
 
 pub fn overlap_at(timber: Series, reference: Chronology, outermost_year: Int) -> Overlap {
+  // Counting back from the outermost ring, the first shared ring grew in the first shared year.
+  claim outermost_year - (timber.widths.size - 1 - result.in_timber)
+    == reference.first_year + result.in_reference
+
   innermost_year = outermost_year - timber.size() + 1
   first_shared_year = max(innermost_year, Int(reference.first_year))
   Overlap {

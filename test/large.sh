@@ -1,0 +1,16 @@
+#!/bin/sh
+# Dates a timber as long as the oldest known trees against a reference as long as any that's
+# published. The timber is cut from the reference, with noise added.
+set -eu
+
+awk 'BEGIN {
+  srand(1)
+  for (year = -12000; year <= 2000; year++) {
+    width = 0.5 + rand()
+    printf "%d %.3f\n", year, width > "reference"
+    if (year > -6000 && year <= -1000) printf "%.2f\n", width + rand() > "timber"
+  }
+}'
+
+"$PROGRAM" timber reference > out
+grep -qF 'Dated: the outermost measured ring grew in -1000.' out || { cat out; exit 1; }
