@@ -7,6 +7,10 @@ pub const min_rank_t: Score = 5.0
 // A rival is nearly tied with the best match if it reaches this much of its t-value.
 pub const near_tie_percent = 75
 
+// A rival is longer if its overlap is more than this much of the best match's. A few more rings
+// don't count, since a very long match has faint echoes in the years beside it.
+const longer_percent = 110
+
 pub type Verdict = dated(best: Match) | undated(Doubt)
 
 pub type Doubt =
@@ -24,7 +28,7 @@ fn is_nearly_tied(best: Match, rival: Match) -> Bool {
 }
 
 fn is_longer_and_convincing(best: Match, rival: Match) -> Bool {
-  rival.overlap > best.overlap and is_convincing(rival)
+  rival.overlap * 100 > best.overlap * longer_percent and is_convincing(rival)
 }
 
 // README.md's rules, with their own figures, so that a slip in the code above can't change both.
@@ -35,7 +39,7 @@ pub spec fn convinces(found: Match) -> Bool {
 pub spec fn clearly_wins(best: Match, matches: [Match]) -> Bool {
   convinces(best) and every other in matches {
     (other == best or (other.year != best.year and other.t.units * 4 < best.t.units * 3))
-      and not (convinces(other) and other.overlap > best.overlap)
+      and not (convinces(other) and other.overlap * 10 > best.overlap * 11)
   }
 }
 
@@ -52,10 +56,10 @@ pub fn judge(matches: [Match]) -> Verdict {
     if clearly_wins(found, matches) { result == :dated(found) }
   }
 
-  // No date overrules a convincing match that rests on more rings, whatever their scores.
+  // No date overrules a convincing match that rests on over a tenth more rings, whatever its score.
   claim if result is :dated(best) {
     every other in matches {
-      if convinces(other) { other.overlap <= best.overlap }
+      if convinces(other) { other.overlap * 10 <= best.overlap * 11 }
     }
   }
 
@@ -70,8 +74,10 @@ pub fn judge(matches: [Match]) -> Verdict {
       and matches.has(rival)
       and rival.year != best.year
       and rival.t.units * 4 >= best.t.units * 3
-    :undated(:longer_rival(best, rival)) =>
-      matches.has(best) and matches.has(rival) and convinces(rival) and rival.overlap > best.overlap
+    :undated(:longer_rival(best, rival)) => matches.has(best)
+      and matches.has(rival)
+      and convinces(rival)
+      and rival.overlap * 10 > best.overlap * 11
   }
 
   ranked = ranking(matches)

@@ -35,6 +35,13 @@ test "a shorter overlap doesn't beat a convincing longer one, however high it sc
   expect judge([match_of(1450, 5.99), handsome]) == :dated(handsome)
 }
 
+test "a rival is longer if it has over a tenth more rings" {
+  best = match_of(1450, 40.0)
+  longer = match_of(1447, 7.0, overlap: 111)
+  expect judge([best, longer]) == :undated(:longer_rival(best, longer))
+  expect judge([best, Match { ..longer, overlap: 110 }]) == :dated(best)
+}
+
 test "a long match far ahead of a convincing shorter one gives the date" {
   long = match_of(1450, 12.0)
   expect judge([match_of(1640, 7.0, overlap: 60), long]) == :dated(long)

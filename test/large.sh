@@ -14,3 +14,9 @@ awk 'BEGIN {
 
 "$PROGRAM" timber reference > out
 grep -qF 'Dated: the outermost measured ring grew in -1000.' out || { cat out; exit 1; }
+
+# So long a match has a convincing echo three years off. When the timber runs past the end of the
+# reference, that echo has three more rings of overlap, which mustn't cost the timber its date.
+awk '$1 <= -1100' reference > shorter
+"$PROGRAM" timber shorter > out
+grep -qF 'Dated: the outermost measured ring grew in -1000.' out || { cat out; exit 1; }
