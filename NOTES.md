@@ -7,6 +7,9 @@
 - **What if a shorter overlap outscores a longer match that's convincing too?** The shorter mustn't
   win, but the old module goes by score alone, so giving the longer one's year would contradict it.
   The timber is left undated, and both years are named.
+- **Should a timber that seems miscounted get a date?** The old module gives it one, which is a year
+  off if the slip is in the outer part. Here it's left undated, even though old and new agree. So a
+  date that the lab published may be withheld, for this or for weak evidence, but is never changed.
 
 ## Rules that must always hold
 1. A timber is never given a year other than the one that the old module gives it.
@@ -16,3 +19,15 @@
 4. When the evidence is weak, or two years are nearly tied, the timber is left undated and I'm told
    why. When one year clearly wins, I get it.
 5. No date rests on a series from the old detrending that wasn't checked against my ring widths.
+
+## Other rules
+- The "nearest rivals" are the four years with the next highest t-values. Of equal scores, the
+  earlier year is listed first.
+- The outermost ring may lie beyond the end of the reference, as long as 50 rings overlap it.
+- Nothing is added for missing sapwood or bark, so the year isn't necessarily that of the felling.
+- Near either end of a series, a ring is compared with the mean of the three or four rings there.
+- A position where either detrended series doesn't vary has no score, and isn't listed.
+- Scores are rounded down to two places before they're judged. A t-value above 999, such as a perfect
+  correlation's, counts as 999.
+- Files are UTF-8, and blank lines are ignored. A file with no widths, or a year that doesn't fit in
+  32 bits, is bad input.
