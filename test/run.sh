@@ -1,7 +1,8 @@
 #!/bin/sh
 # Runs the built program, $PROGRAM, on the samples that README.md shows.
 set -eu
-samples=$(dirname "$0")/../samples
+project=$(dirname "$0")/..
+samples=$project/samples
 
 # Runs a command, saves what it prints in the files out and err, and checks its exit code.
 expect_exit() {
@@ -21,6 +22,12 @@ expect_text() {
 
 expect_exit 0 "$PROGRAM" "$samples/beam.txt" "$samples/reference.txt"
 expect_text out 'Dated: the outermost measured ring grew in 1487.'
+
+# The whole output is the example in README.md: the indented lines that follow the command.
+awk 'is_example && /^[^ ]/ { exit }
+  is_example { print substr($0, 5) }
+  /^    \$ out\/ringdate / { is_example = 1 }' "$project/README.md" | sed '$d' > example
+diff example out
 
 expect_exit 1 "$PROGRAM" "$samples/stranger.txt" "$samples/reference.txt"
 expect_text out 'Undated: the evidence is weak.'
