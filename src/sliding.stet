@@ -1,4 +1,6 @@
 // Slides a timber along a reference chronology, and scores each position.
+part proofs/sliding
+
 import ./series { Series }
 
 // Years are numbered as astronomers do, so 1 BC is year 0.
@@ -79,21 +81,70 @@ pub fn Overlap.correlate(self, timber: [Int], reference: [Int]) -> F64? {
   correlation(timber[@in_timber..][..@size], reference[@in_reference..][..@size])
 }
 
+spec fn places(values: [Int]) -> [Int] {
+  values.map(value => values.count(other => other < value) + values.count(other => other <= value))
+}
+
 // Each value's place in sorted order. Places are doubled, so that ties can share the middle one.
 fn ranks(values: [Int]) -> List<Int> {
+  claim result == places(values)
+
   sorted = values.sorted()
-  values.map(
-    value => sorted.partition_point(other => other < value)
-      + sorted.partition_point(other => other <= value)
-  )
+  values.map(value => doubled_place(sorted, value))
+}
+
+fn doubled_place(sorted: [Int], value: Int) -> Int {
+  proved require sorted.is_sorted()
+  claim result == sorted.count(other => other < value) + sorted.count(other => other <= value)
+
+  below = sorted.partition_point(other => other < value)
+  up_to = sorted.partition_point(other => other <= value)
+  prove sorted[..below].count(other => other < value) == below
+  prove sorted[below..].count(other => other < value) == 0
+  prove sorted[..up_to].count(other => other <= value) == up_to
+  prove sorted[up_to..].count(other => other <= value) == 0
+  below + up_to
+}
+
+pub spec fn varies(values: [Int]) -> Bool {
+  any value in values { value != values[0] }
+}
+
+// The sum of the products of the first `count` pairs.
+spec fn products(xs: [Int], ys: [Int], count: Int) -> Int {
+  require count <= xs.size, count <= ys.size
+
+  if count <= 0 { 0 } else { products(xs, ys, count - 1) + xs[count - 1] * ys[count - 1] }
+}
+
+// The covariance, times the square of the number of pairs.
+spec fn spread(xs: [Int], ys: [Int]) -> Int {
+  require xs.size == ys.size
+
+  xs.size * products(xs, ys, xs.size) - xs.sum() * ys.sum()
+}
+
+pub spec fn pearson(xs: [Int], ys: [Int]) -> F64 {
+  require xs.size == ys.size
+
+  F64(spread(xs, ys)) / (F64(spread(xs, xs)) * F64(spread(ys, ys))).sqrt()
 }
 
 // Pearson's r, or none if either side doesn't vary. The sums are exact.
 fn correlation(xs: [Int], ys: [Int]) -> F64? {
   require xs.size == ys.size
 
+  claim (result is not none) == (varies(xs) and varies(ys))
+  claim if result is some(r) { identical(r, pearson(xs, ys)) }
+
+  proof spread_is_zero_if_flat(xs)
+  proof spread_is_zero_if_flat(ys)
   var sum_x = 0, sum_y = 0, sum_xx = 0, sum_yy = 0, sum_xy = 0
   for at, x in xs {
+    invariant sum_x == xs[..at].sum() and sum_y == ys[..at].sum()
+    invariant sum_xx == products(xs, xs, at) and sum_yy == products(ys, ys, at)
+    invariant sum_xy == products(xs, ys, at)
+
     y = ys[at]
     sum_x += x
     sum_y += y
