@@ -32,6 +32,31 @@ pub fn slide(timber: Series, reference: Chronology) -> List<Match> {
     found.overlap >= min_overlap and found.overlap == years_in_common(timber, reference, found.year)
   }
 
+  // Every position is tried, once and in order.
+  claim every year: Int {
+    if can_be_scored(timber, reference, year) {
+      any found in result { found.year == year }
+    }
+  }
+
+  claim every later in 0..result.size {
+    every earlier in 0..later { result[earlier].year < result[later].year }
+  }
+
+  // The scores are those of all the shared rings, each set against its own year.
+  claim every found in result {
+    r = shared_r(timber.indices, reference.series.indices, reference.first_year, found.year)
+    rank_r = shared_r(
+      places(timber.indices),
+      places(reference.series.indices),
+      reference.first_year,
+      found.year,
+    )
+    found.r == score(r)
+      and found.t == score(t_value(r, found.overlap))
+      and found.rank_t == score(t_value(rank_r, found.overlap))
+  }
+
   timber_ranks = ranks(timber.indices)
   reference_ranks = ranks(reference.series.indices)
   var matches = List<Match>()
@@ -58,6 +83,26 @@ spec fn years_in_common(timber: Series, reference: Chronology, year: Int) -> Int
   before = max(reference.first_year - (year - timber.widths.size + 1), 0)
   after = max(year - (reference.first_year + reference.series.widths.size - 1), 0)
   timber.widths.size - before - after
+}
+
+// The values for the years that two series share, given the year in which each series ends.
+pub spec fn shared(values: [Int], last_year: Int, others: [Int], others_last_year: Int) -> [Int] {
+  before = max((others_last_year - others.size) - (last_year - values.size), 0)
+  after = max(last_year - others_last_year, 0)
+  if before + after > values.size { [] } else { values[before..values.size - after] }
+}
+
+spec fn shared_r(timber: [Int], reference: [Int], first_year: Int, year: Int) -> F64 {
+  last_year = first_year + reference.size - 1
+  pearson(shared(timber, year, reference, last_year), shared(reference, last_year, timber, year))
+}
+
+spec fn can_be_scored(timber: Series, reference: Chronology, year: Int) -> Bool {
+  last_year = reference.first_year + reference.series.indices.size - 1
+  rings = shared(timber.indices, year, reference.series.indices, last_year)
+  rings.size >= 50
+    and varies(rings)
+    and varies(shared(reference.series.indices, last_year, timber.indices, year))
 }
 
 // The years that a timber and a reference share: where they start in each, and how many they are.
@@ -124,10 +169,15 @@ spec fn spread(xs: [Int], ys: [Int]) -> Int {
   xs.size * products(xs, ys, xs.size) - xs.sum() * ys.sum()
 }
 
+// Only a number that fits in 128 bits can be converted, and `correlation` panics on any other.
+spec fn as_float(number: Int) -> F64 {
+  if -(1 << 127) <= number < 1 << 127 { F64(number) } else { 0.0 }
+}
+
 pub spec fn pearson(xs: [Int], ys: [Int]) -> F64 {
   require xs.size == ys.size
 
-  F64(spread(xs, ys)) / (F64(spread(xs, xs)) * F64(spread(ys, ys))).sqrt()
+  as_float(spread(xs, ys)) / (as_float(spread(xs, xs)) * as_float(spread(ys, ys))).sqrt()
 }
 
 // Pearson's r, or none if either side doesn't vary. The sums are exact.
