@@ -1,5 +1,5 @@
 // Dates a timber, and checks the answer against the old module.
-import ./judging { Doubt, judge, ranking }
+import ./judging { Doubt, is_ranked, judge, ranking }
 import ./legacy { Legacy }
 import ./series { Series }
 import ./sliding { Chronology, Match, slide }
@@ -23,6 +23,13 @@ pub fn date(timber: Series, reference: Chronology) -> Finding {
   claim if result.outcome is :undated(doubt) { judge(slide(timber, reference)) == :undated(doubt) }
   claim if result.outcome is :slipped(best, slip) { find_slip(year: best.year) returned some(slip) }
   claim if result.outcome is :disputed(best, year) { old_year returned year and year != best.year }
+
+  // Every position that was scored is listed, from the highest t-value down, and a date comes
+  // first.
+  claim is_permutation(result.ranked, slide(timber, reference)) and is_ranked(result.ranked)
+  claim if result.outcome is :dated(best) | :slipped(best, _) | :disputed(best, _) {
+    result.ranked.first() == best
+  }
 
   matches = slide(timber, reference)
   outcome: Outcome = match judge(matches) {

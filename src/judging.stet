@@ -1,5 +1,5 @@
 // Decides whether the matches give a date. README.md explains the thresholds.
-import ./sliding { Match, Score, min_overlap }
+import ./sliding { Match, Score, is_in_year_order, min_overlap }
 
 pub const min_t: Score = 6.0
 pub const min_rank_t: Score = 5.0
@@ -80,6 +80,12 @@ pub fn judge(matches: [Match]) -> Verdict {
       and rival.overlap * 10 > best.overlap * 11
   }
 
+  // Whatever the verdict, the match that it calls the best has the highest t-value.
+  claim if result is :dated(best)
+      | :undated(:weak(best) | :near_tie(best, _) | :longer_rival(best, _)) {
+    every other in matches { other.t <= best.t }
+  }
+
   ranked = ranking(matches)
   best = ranked.first() else return :undated(:nothing_scored)
   if not is_convincing(best) { return :undated(:weak(best)) }
@@ -94,5 +100,20 @@ pub fn judge(matches: [Match]) -> Verdict {
   :dated(best)
 }
 
-// From the highest t-value down. Equal scores keep their order.
-pub fn ranking(matches: [Match]) -> List<Match> { matches.sorted_by(found => -found.t.units) }
+// From the highest t-value down, and of equal scores, the earlier year first.
+pub spec fn is_ranked(matches: [Match]) -> Bool {
+  every lower in 0..matches.size {
+    every higher in 0..lower {
+      matches[higher].t > matches[lower].t
+        or (matches[higher].t == matches[lower].t and matches[higher].year < matches[lower].year)
+    }
+  }
+}
+
+// Equal scores keep their order.
+pub fn ranking(matches: [Match]) -> List<Match> {
+  claim is_permutation(result, matches)
+  claim if is_in_year_order(matches) { is_ranked(result) }
+
+  matches.sorted_by(found => -found.t.units)
+}

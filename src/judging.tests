@@ -46,3 +46,8 @@ test "a long match far ahead of a convincing shorter one gives the date" {
   long = match_of(1450, 12.0)
   expect judge([match_of(1640, 7.0, overlap: 60), long]) == :dated(long)
 }
+
+test "of equal scores, the earlier year is listed first" {
+  matches = [match_of(1300, 2.0), match_of(1301, -4.0), match_of(1302, 3.0), match_of(1303, 2.0)]
+  expect ranking(matches).map(found => found.year) == [1302, 1300, 1303, 1301]
+}

@@ -1,6 +1,7 @@
 import system { FakeDisk, FakeEnv, FakeLog, FakeStdout }
 import ./legacy { Legacy, OldDate }
-import ./made_up { reference_first_year, reference_widths, timber_widths }
+import ./made_up { chronology, reference_first_year, reference_widths, timber_widths }
+import ./sliding { slide }
 
 fn timber_file(widths: [Width]) -> List<u8> {
   widths.map(width => "{width}\n").join("").into_bytes()
@@ -33,6 +34,23 @@ test "a dated timber's year is shown beside four rivals" {
   expect lines[3] == "Timber: 100 rings. Reference: 1200 to 1599."
   expect lines[6].starts_with("best   1450      100")
   expect lines[7..].size == 4 and lines[7..].all(line => line.starts_with("rival"))
+}
+
+test "the rows are the five years with the highest t-values, whether or not there's a date" {
+  (file, forest) = each(("beam", 1), ("stranger", 2))
+  Env.arguments = [file, "reference"]
+  _ = main()
+
+  var left =
+    slide(Series.detrend(timber_widths(forest, 1450, 100)), chronology(reference_widths(1)))
+  rows = printed_lines()[6..]
+  expect rows.size == 5
+  for row in rows {
+    at = left.find_max_by(found => (found.t.units, -found.year)) else panic("too few were scored")
+    next = left.remove(at)
+    expect row.words().list()[1..].join(" ")
+      == "{next.year} {next.overlap} {next.r} {next.t} {next.rank_t}"
+  }
 }
 
 test "an undated timber exits with 1, and says why" {

@@ -8,6 +8,10 @@ import ./sliding { Chronology, Match, min_overlap }
 const rivals_shown = 4
 
 pub fn report(timber: Series, reference: Chronology, finding: Finding) -> Text {
+  // The table has the best match and the next four, or as many as there are.
+  claim before table_of(shown) { shown == finding.ranked[..min(5, finding.ranked.size)] }
+  claim if not finding.ranked.is_empty() { table_of called }
+
   var text = "{conclusion(finding.outcome)}\n\n"
   text.add("Timber: {timber.size().with_noun("ring", "rings")}. ")
   text.add("Reference: {reference.first_year} to {reference.last_year()}.\n")

@@ -39,9 +39,7 @@ pub fn slide(timber: Series, reference: Chronology) -> List<Match> {
     }
   }
 
-  claim every later in 0..result.size {
-    every earlier in 0..later { result[earlier].year < result[later].year }
-  }
+  claim is_in_year_order(result)
 
   // The scores are those of all the shared rings, each set against its own year.
   claim every found in result {
@@ -76,6 +74,12 @@ pub fn slide(timber: Series, reference: Chronology) -> List<Match> {
   }
 
   matches
+}
+
+pub spec fn is_in_year_order(matches: [Match]) -> Bool {
+  every later in 0..matches.size {
+    every earlier in 0..later { matches[earlier].year < matches[later].year }
+  }
 }
 
 // The timber's rings, less those that lie before or after the reference.
