@@ -12,6 +12,10 @@ const average_index = 1000
 // A ring gets the highest index when all its neighbors are absent.
 const max_index = average_index * (2 * reach + 1)
 
+// An index is rounded to the nearest whole number. The little extra lets a half go either way,
+// since that depends on how the floats were rounded.
+const max_error = 0.500001
+
 pub type Series { pub readonly widths: List<Width>, pub readonly indices: List<Int> }
   claim @indices.size == @widths.size
   claim every ring in 0..@widths.size { index_fits(@widths, ring, @indices[ring]) }
@@ -32,6 +36,16 @@ pub BadSeries is Shown {
 pub fn Series.detrend(widths: [Width]) -> Series {
   claim if succeeds { identical(result.widths[..], widths) }
 
+  // The old module's series for these widths is used as it is, or refused for a reason that's true.
+  claim before Legacy.detrend(given) { identical(given, widths) }
+  claim any Legacy.detrend(_) returned returned_indices {
+    if succeeds {
+      result.indices == returned_indices
+    } else {
+      not all_fit(widths, returned_indices)
+    }
+  }
+
   indices = Legacy.detrend(widths)
   if indices.size != widths.size { fail BadSeries.wrong_size(widths.size, indices.size) }
   for ring, index in indices {
@@ -43,22 +57,33 @@ pub fn Series.detrend(widths: [Width]) -> Series {
 
 pub fn Series.size(self) -> Size { @widths.size }
 
-// The narrowest and the widest ring of a window bound its mean, and so the index. This catches a
-// series that has slipped by a ring, which the old dating would share and so agree with.
+spec fn all_fit(widths: [Width], indices: [Int]) -> Bool {
+  indices.size == widths.size
+    and every ring in 0..widths.size { index_fits(widths, ring, indices[ring]) }
+}
+
+// This allows for nothing but rounding, since the old dating would share a wrong series, and so
+// agree with the date that it led to.
 fn index_fits(widths: [Width], ring: Size, index: Int) -> Bool {
+  require ring < widths.size
+  claim if result { (F64(index) - exact_index(widths, ring)).abs() <= 0.50001 }
+
+  rounds_to(exact_index(widths, ring), index)
+}
+
+fn rounds_to(exact: F64, index: Int) -> Bool {
+  0 <= index <= max_index and F64(index) - max_error <= exact <= F64(index) + max_error
+}
+
+// A ring's width in thousandths of the mean around it.
+fn exact_index(widths: [Width], ring: Size) -> F64 {
   require ring < widths.size
 
   window = widths[max(ring - reach, 0)..min(ring + reach + 1, widths.size)]
-  narrowest = window.min() else panic("a window holds its own ring")
   widest = window.max() else panic("a window holds its own ring")
-  if narrowest == widest { return index == average_index }
+  if widest == 0.0 { return F64(average_index) }
 
   // These are fractions of the widest ring, so that no unit can overflow.
-  one_ring = (1.0 - narrowest / widest) / F64(window.size)
-  least_mean = narrowest / widest + one_ring
-  greatest_mean = 1.0 - one_ring
-  scaled = F64(average_index) * (widths[ring] / widest)
-
-  // The index was rounded, so it may be off by less than 1.
-  0 <= index <= max_index and scaled / greatest_mean - 1.0 < F64(index) < scaled / least_mean + 1.0
+  share = (widths[ring] / widest) / window.sum(width => width / widest)
+  F64(average_index * window.size) * share
 }

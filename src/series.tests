@@ -43,3 +43,39 @@ test "a series of the right size and range that isn't this timber's is refused" 
   Legacy.detrend.answer_next(spoiled(Legacy.detrend(widths), each(Fault.all)))
   expect Series.detrend(widths) fails :wrong_index(_, _)
 }
+
+test "one index that's off by 1 is refused" {
+  widths: List<Width> = [1.0, 2.0, 3.0, 2.0, 2.0, 0.0, 5.0]
+  var indices: List<Int> = [500, 1000, 1500, 1111, 833, 0, 2143]
+  expect Series.detrend(widths).indices == indices
+
+  ring = each(0..widths.size)
+  index = indices[ring] + each(-1, 1)
+  indices[ring] = index
+  Legacy.detrend.answer_next(indices)
+  expect Series.detrend(widths) fails BadSeries.wrong_index(number, given)
+    and number == ring + 1
+    and given == index
+}
+
+test "only the nearest index passes, as worked out in whole numbers" (hundredths: List<u16>) {
+  widths = hundredths.map(width => Width(F64(width) / 100.0))
+  for ring, width in hundredths {
+    var total = 0, count = 0
+    for near in ring - 2..=ring + 2 {
+      total += hundredths.get(near) else continue
+      count += 1
+    }
+
+    // The exact index is `scaled / total`, and among absent rings it's 1000.
+    (scaled, divisor) = if total == 0 { (1000, 1) } else { (1000 * count * width, total) }
+    for index in scaled / divisor - 2..=scaled / divisor + 2 {
+      expect index_fits(widths, ring, index) == (2 * (index * divisor - scaled).abs() <= divisor)
+    }
+  }
+}
+
+test "an index that's exactly halfway may be rounded either way" {
+  // 2 × 1 / 32 is 62.5 thousandths.
+  expect [61, 62, 63, 64].filter(index => index_fits([1.0, 31.0], 0, index)) == [62, 63]
+}
