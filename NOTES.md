@@ -10,6 +10,10 @@
 - **Should a timber that seems miscounted get a date?** The old module gives it one, which is a year
   off if the slip is in the outer part. Here it's left undated, even though old and new agree. So a
   date that the lab published may be withheld, for this or for weak evidence, but is never changed.
+- **How large a miscount should be looked for?** SPEC.md only speaks of one ring. Up to 10 together
+  are, since 3 missed rings often gave a wrong date. Looking beyond 2 withholds up to 4 more sound
+  dates in 1,000, in the noisiest timbers tried. Rule 2 still can't be promised for a miscounted
+  timber, and README.md says how often it fails.
 
 ## Rules that must always hold
 1. A timber is never given a year other than the one that the old module gives it.

@@ -46,13 +46,26 @@ The best position gives a date only if it passes all of these. Otherwise the rea
 | Rank *t* of 5 | This is *t* for the ranks of the detrended rings. Two freak rings that line up can carry *t*, but not this. It's a little lower, since ranks lose some of a true match. |
 | Every other year under 75% of its *t* | Anything closer is a near tie. At *t* = 6 that's 4.5, just above what chance usually gives. As a ratio, it also sees 20 against 18 as a tie. |
 | No longer rival that's convincing | A rival with over a tenth more overlap, which passes the first three tests, is never overruled. |
-| Outer rings that fit no year nearby better | A missed or doubled ring puts the date off by one. So each outer stretch of 15, 20, 25… rings is tried 1 and 2 years off, where a better fit with *t* of 3.5 withholds the date. |
+| Outer rings that fit no year nearby better | A missed or doubled ring puts the date off by one. So each outer stretch of 15, 20, 25… rings is tried up to 10 years off, where a better fit with *t* of 3.5 withholds the date. From 3 years off, its *t* has to be better by over 4, or chance would withhold a tenth of noisy timbers' dates. |
 | The same year from the old module | The lab's published dates have to stand. |
 
 **A date is evidence, and not a certainty.** Of unrelated made-up timbers, 6 in 5,000 got a date by
 chance against a 400-year reference, and 9 in 1,000 against 12,000 years, so use a reference that's
-no longer than it needs to be. A miscount near the outer end leaves too few rings to show. In made-up
-timbers it was always caught 50 rings from the end, usually at 20 to 30, and seldom at 10.
+no longer than it needs to be.
+
+**A miscount can still give a wrong date,** the more often the fewer rings lie beyond it, and the
+noisier the timber is. These are the wrong dates given to 300 made-up timbers of 150 rings, in which
+the tree's own noise counts for about as much as the weather (a noise of 0.2 in src/made_up.tests):
+
+| Rings missed together | 10 rings from the end | 30 from the end | 60 from the end |
+|-|-:|-:|-:|
+| 1 | 249 | 38 | 1 |
+| 3 | 263 | 70 | 6 |
+| 11 | 288 | 229 | 59 |
+
+A miscount of more than 10 rings isn't looked for, and one in rings that lie past the end of the
+reference can't be seen. The check also withholds a few sound dates: none in 3,000 timbers with half
+that noise, 9 in 3,000 with that noise, and 30 in 3,000 with half as much again.
 
 ## What's proved, checked and tested
 **Proved,** for whatever scores the positions get:

@@ -89,11 +89,42 @@ test "rings that were missed or counted twice don't move the date" {
   expect wrong == [(0, 90, 1335), (0, 90, 1335)]
 }
 
+test "missed rings give a wrong date just as often as README.md says" {
+  set_time_limit(120s)
+  (missed, rings_beyond, expected) = each(
+    (1, 10, 249),
+    (1, 30, 38),
+    (1, 60, 1),
+    (3, 10, 263),
+    (3, 30, 70),
+    (3, 60, 6),
+    (11, 10, 288),
+    (11, 30, 229),
+    (11, 60, 59),
+  )
+
+  var wrong = 0
+  for forest in 0..300 {
+    timber = timber_widths(forest, 1450, 150, noise: 0.2)
+    miscounted = timber[..150 - rings_beyond - missed] + timber[150 - rings_beyond..]
+    if year_of(miscounted, reference_widths(forest)) is some(year) and year != 1450 { wrong += 1 }
+  }
+
+  expect wrong == expected
+}
+
 test "a missed outer ring is reported with the year that the rings beyond it fit" {
   last_year = each(1450, 1599, 1610)
   timber = timber_widths(1, last_year, 200)
   outcome = outcome_of(timber[..160] + timber[161..], reference_widths(1))
   expect outcome is :slipped(best, slip) and best.year == last_year - 1 and slip.year == last_year
+}
+
+test "up to ten rings that were missed or repeated together are reported too" {
+  missed = each(-10, -3, 3, 4, 7, 10)
+  timber = timber_widths(1, 1450, 200)
+  outcome = outcome_of(timber[..160 - missed] + timber[160..], reference_widths(1))
+  expect outcome is :slipped(best, slip) and best.year == 1450 - missed and slip.year == 1450
 }
 
 test "a missed inner ring leaves the outermost ring's date standing" {

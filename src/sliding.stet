@@ -110,9 +110,9 @@ spec fn can_be_scored(timber: Series, reference: Chronology, year: Int) -> Bool 
 }
 
 // The years that a timber and a reference share: where they start in each, and how many they are.
-pub data Overlap { in_timber: Int, in_reference: Int, size: Int }
+data Overlap { in_timber: Int, in_reference: Int, size: Int }
 
-pub fn overlap_at(timber: Series, reference: Chronology, outermost_year: Int) -> Overlap {
+fn overlap_at(timber: Series, reference: Chronology, outermost_year: Int) -> Overlap {
   // Counting back from the outermost ring, the first shared ring grew in the first shared year.
   claim outermost_year - (timber.widths.size - 1 - result.in_timber)
     == reference.first_year + result.in_reference
@@ -126,8 +126,19 @@ pub fn overlap_at(timber: Series, reference: Chronology, outermost_year: Int) ->
   }
 }
 
-pub fn Overlap.correlate(self, timber: [Int], reference: [Int]) -> F64? {
+fn Overlap.correlate(self, timber: [Int], reference: [Int]) -> F64? {
   correlation(timber[@in_timber..][..@size], reference[@in_reference..][..@size])
+}
+
+// For each n, the t-value of just the outer n shared rings, or none if either side doesn't vary.
+pub fn outer_t_values(timber: Series, reference: Chronology, year: Int) -> List<F64?> {
+  overlap = overlap_at(timber, reference, year)
+  if overlap.size <= 0 { return [none] }
+  correlations = running_correlations(
+    timber.indices[overlap.in_timber..][..overlap.size].reversed(),
+    reference.series.indices[overlap.in_reference..][..overlap.size].reversed(),
+  )
+  List.filled_by(correlations.size, rings => t_value(try correlations[rings], rings))
 }
 
 spec fn places(values: [Int]) -> [Int] {
@@ -193,25 +204,56 @@ fn correlation(xs: [Int], ys: [Int]) -> F64? {
 
   proof spread_is_zero_if_flat(xs)
   proof spread_is_zero_if_flat(ys)
-  var sum_x = 0, sum_y = 0, sum_xx = 0, sum_yy = 0, sum_xy = 0
+  var sums = Sums {}
   for at, x in xs {
-    invariant sum_x == xs[..at].sum() and sum_y == ys[..at].sum()
-    invariant sum_xx == products(xs, xs, at) and sum_yy == products(ys, ys, at)
-    invariant sum_xy == products(xs, ys, at)
+    invariant are_sums_of(sums, xs, ys, at)
 
-    y = ys[at]
-    sum_x += x
-    sum_y += y
-    sum_xx += x * x
-    sum_yy += y * y
-    sum_xy += x * y
+    sums.add(x, ys[at])
   }
 
-  count = i128(xs.size)
-  spread_x = count * sum_xx - i128(sum_x) * sum_x
-  spread_y = count * sum_yy - i128(sum_y) * sum_y
+  sums.correlation(xs.size)
+}
+
+// For each n up to their size, the correlation of the first n pairs.
+fn running_correlations(xs: [Int], ys: [Int]) -> List<F64?> {
+  require xs.size == ys.size
+
+  var sums = Sums {}, correlations: List<F64?> = [none]
+  for at, x in xs {
+    sums.add(x, ys[at])
+    correlations.push(sums.correlation(at + 1))
+  }
+
+  correlations
+}
+
+type Sums { x: Int = 0, y: Int = 0, xx: Int = 0, yy: Int = 0, xy: Int = 0 }
+
+spec fn are_sums_of(sums: Sums, xs: [Int], ys: [Int], count: Int) -> Bool {
+  require 0 <= count <= xs.size, xs.size == ys.size
+
+  sums.x == xs[..count].sum()
+    and sums.y == ys[..count].sum()
+    and sums.xx == products(xs, xs, count)
+    and sums.yy == products(ys, ys, count)
+    and sums.xy == products(xs, ys, count)
+}
+
+// Sliding takes a tenth longer if this isn't inline.
+inline fn Sums.add(edit self, x: Int, y: Int) {
+  @x += x
+  @y += y
+  @xx += x * x
+  @yy += y * y
+  @xy += x * y
+}
+
+fn Sums.correlation(self, pairs: Size) -> F64? {
+  count = i128(pairs)
+  spread_x = count * @xx - i128(@x) * @x
+  spread_y = count * @yy - i128(@y) * @y
   if spread_x == 0 or spread_y == 0 { return none }
-  F64(count * sum_xy - i128(sum_x) * sum_y) / (F64(spread_x) * F64(spread_y)).sqrt()
+  F64(count * @xy - i128(@x) * @y) / (F64(spread_x) * F64(spread_y)).sqrt()
 }
 
 pub fn t_value(r: F64, overlap: Int) -> F64 {

@@ -10,12 +10,13 @@ fn plain_slip(timber: Series, reference: Chronology, year: Int) -> Slip? {
   in_place = plain.pairs(plain.rings_ending(year, values), years)
 
   var slips = List<(F64, Slip)>()
-  for other in year - 2..=year + 2 {
+  for other in year - 10..=year + 10 {
+    lead = if (other - year).abs() >= 3 { 4.0 } else { 0.0 }
     shifted = plain.pairs(plain.rings_ending(other, values), years)
     for rings in 15..=min(in_place.size, shifted.size) by 5 {
       t = plain.t(shifted.last_items(rings)) else continue
       t_in_place = plain.t(in_place.last_items(rings)) else -F64.infinity()
-      if t >= 3.5 and t > t_in_place { slips.push((t, Slip { rings, year: other })) }
+      if t >= 3.5 and t > t_in_place + lead { slips.push((t, Slip { rings, year: other })) }
     }
   }
 
@@ -28,12 +29,12 @@ test "the slip that's found is the plain version's, in timbers on both sides of 
     // Some run past an end of the reference, which is from 1200 to 1299.
     last_year = 1260 + forest % 60
     reference = chronology(reference_widths(forest)[..100])
-    widths = timber_widths(forest, last_year, 80, noise: 0.2)
+    widths = timber_widths(forest, last_year + 10, 90, noise: 0.2)
 
-    // From 2 rings counted twice to 2 missed, with 8 to 44 rings beyond them.
-    missed = forest % 5 - 2
+    // From 11 rings counted twice to 11 missed, with 8 to 44 rings beyond them. Half are small.
+    missed = if forest % 2 == 0 { forest % 5 - 2 } else { forest % 23 - 11 }
     at = 72 - forest % 37
-    timber = Series.detrend(widths[..at - missed] + widths[at..])
+    timber = Series.detrend(widths[..at - missed] + widths[at..80])
 
     slip = find_slip(timber, reference, last_year - missed)
     expect slip == plain_slip(timber, reference, last_year - missed)
@@ -43,12 +44,12 @@ test "the slip that's found is the plain version's, in timbers on both sides of 
   expect 100 <= slipped <= 200
 }
 
-test "rings that fit two years well are a slip once the other year fits better" {
+test "rings that fit two years well are a slip once the other year is far enough ahead" {
   widths = reference_widths(1)[..100]
   reference = chronology(widths)
-  shift = each(-2, 1)
+  shift = each(-3, -2, 1, 2, 3, 10)
   var slipped = 0
-  for percent in 30..=70 {
+  for percent in 30..=80 {
     weight = F64(percent) / 100.0
     timber = Series.detrend(
       List.filled_by(
@@ -61,7 +62,7 @@ test "rings that fit two years well are a slip once the other year fits better" 
     if slip is not none { slipped += 1 }
   }
 
-  expect 5 <= slipped <= 35
+  expect 5 <= slipped <= 45
 }
 
 // A timber that is the reference up to 1399, but for its last `rings`, which are from a year later.
