@@ -3,7 +3,7 @@ import ./judging { Doubt, is_ranked, judge, ranking }
 import ./legacy { Legacy }
 import ./series { Series }
 import ./sliding { Chronology, Match, slide }
-import ./slips { Slip, find_slip }
+import ./slips { Slip, find_slip, has_slip, is_slip }
 
 pub type Outcome =
   | dated(best: Match)
@@ -19,9 +19,16 @@ pub fn date(timber: Series, reference: Chronology) -> Finding {
     judge(slide(timber, reference)) == :dated(best) and old_year returned some(best.year)
   }
 
+  // Nor is one given if any outer stretch fits a year nearby better.
+  claim if result.outcome is :dated(best) { not has_slip(timber, reference, best.year) }
+
   // A winner is only held back if its outer rings have slipped, or the old module differs.
   claim if result.outcome is :undated(doubt) { judge(slide(timber, reference)) == :undated(doubt) }
   claim if result.outcome is :slipped(best, slip) { find_slip(year: best.year) returned some(slip) }
+  claim if result.outcome is :slipped(best, slip) {
+    is_slip(timber, reference, best.year, slip.year, slip.rings)
+  }
+
   claim if result.outcome is :disputed(best, year) { old_year returned year and year != best.year }
 
   // Every position that was scored is listed, from the highest t-value down, and a date comes

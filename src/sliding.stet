@@ -83,7 +83,7 @@ pub spec fn is_in_year_order(matches: [Match]) -> Bool {
 }
 
 // The timber's rings, less those that lie before or after the reference.
-spec fn years_in_common(timber: Series, reference: Chronology, year: Int) -> Int {
+pub spec fn years_in_common(timber: Series, reference: Chronology, year: Int) -> Int {
   before = max(reference.first_year - (year - timber.widths.size + 1), 0)
   after = max(year - (reference.first_year + reference.series.widths.size - 1), 0)
   timber.widths.size - before - after
@@ -130,8 +130,23 @@ fn Overlap.correlate(self, timber: [Int], reference: [Int]) -> F64? {
   correlation(timber[@in_timber..][..@size], reference[@in_reference..][..@size])
 }
 
+// The t-value of the outer `rings` shared rings, if there are that many and both sides vary.
+pub spec fn outer_t(timber: Series, reference: Chronology, year: Int, rings: Int) -> F64? {
+  opaque
+  last_year = reference.first_year + reference.series.indices.size - 1
+  xs = shared(timber.indices, year, reference.series.indices, last_year).reversed()
+  ys = shared(reference.series.indices, last_year, timber.indices, year).reversed()
+  if not 0 <= rings <= min(xs.size, ys.size) { return none }
+  t_value(try pearson_if_any(xs[..rings], ys[..rings]), rings)
+}
+
 // For each n, the t-value of just the outer n shared rings, or none if either side doesn't vary.
 pub fn outer_t_values(timber: Series, reference: Chronology, year: Int) -> List<F64?> {
+  claim result.size == max(years_in_common(timber, reference, year), 0) + 1
+  claim every rings in 0..result.size {
+    identical(result[rings], outer_t(timber, reference, year, rings))
+  }
+
   overlap = overlap_at(timber, reference, year)
   if overlap.size <= 0 { return [none] }
   correlations = running_correlations(
@@ -195,6 +210,12 @@ pub spec fn pearson(xs: [Int], ys: [Int]) -> F64 {
   as_float(spread(xs, ys)) / (as_float(spread(xs, xs)) * as_float(spread(ys, ys))).sqrt()
 }
 
+spec fn pearson_if_any(xs: [Int], ys: [Int]) -> F64? {
+  require xs.size == ys.size
+
+  if varies(xs) and varies(ys) { pearson(xs, ys) } else { none }
+}
+
 // Pearson's r, or none if either side doesn't vary. The sums are exact.
 fn correlation(xs: [Int], ys: [Int]) -> F64? {
   require xs.size == ys.size
@@ -218,9 +239,20 @@ fn correlation(xs: [Int], ys: [Int]) -> F64? {
 fn running_correlations(xs: [Int], ys: [Int]) -> List<F64?> {
   require xs.size == ys.size
 
+  claim result.size == xs.size + 1
+  claim every n in 0..result.size { identical(result[n], pearson_if_any(xs[..n], ys[..n])) }
+
   var sums = Sums {}, correlations: List<F64?> = [none]
   for at, x in xs {
+    invariant are_sums_of(sums, xs, ys, at) and correlations.size == at + 1
+    invariant every n in 0..at + 1 { identical(correlations[n], pearson_if_any(xs[..n], ys[..n])) }
+
     sums.add(x, ys[at])
+    proof products_of_prefix(xs, xs, at + 1, at + 1)
+    proof products_of_prefix(ys, ys, at + 1, at + 1)
+    proof products_of_prefix(xs, ys, at + 1, at + 1)
+    proof spread_is_zero_if_flat(xs[..at + 1])
+    proof spread_is_zero_if_flat(ys[..at + 1])
     correlations.push(sums.correlation(at + 1))
   }
 

@@ -27,3 +27,8 @@ proof fn spread_is_zero_if_flat(xs: [Int]) {
   claim (spread(xs, xs) != 0) == varies(xs)
   prove spread(xs, xs) == squared_gaps(xs, xs.size)
 }
+
+proof fn products_of_prefix(xs: [Int], ys: [Int], size: Int, count: Int) {
+  require 0 <= count <= size, size <= xs.size, size <= ys.size
+  claim products(xs[..size], ys[..size], count) == products(xs, ys, count)
+}
