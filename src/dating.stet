@@ -2,7 +2,7 @@
 import ./judging { Doubt, is_ranked, judge, ranking }
 import ./legacy { Legacy }
 import ./series { Series }
-import ./sliding { Chronology, Match, slide }
+import ./sliding { Chronology, Match, can_be_scored, slide }
 import ./slips { Slip, find_slip, has_slip, is_slip }
 
 pub type Outcome =
@@ -22,8 +22,21 @@ pub fn date(timber: Series, reference: Chronology) -> Finding {
   // Nor is one given if any outer stretch fits a year nearby better.
   claim if result.outcome is :dated(best) { not has_slip(timber, reference, best.year) }
 
+  // No year that could have been right is passed over: each was scored, and fell well short.
+  claim if result.outcome is :dated(best) {
+    every year: Int {
+      if year != best.year and can_be_scored(timber, reference, year) {
+        any rival in result.ranked { rival.year == year and rival.t.units * 4 < best.t.units * 3 }
+      }
+    }
+  }
+
   // A winner is only held back if its outer rings have slipped, or the old module differs.
   claim if result.outcome is :undated(doubt) { judge(slide(timber, reference)) == :undated(doubt) }
+  claim if result.outcome is :slipped(best, _) | :disputed(best, _) {
+    judge(slide(timber, reference)) == :dated(best)
+  }
+
   claim if result.outcome is :slipped(best, slip) { find_slip(year: best.year) returned some(slip) }
   claim if result.outcome is :slipped(best, slip) {
     is_slip(timber, reference, best.year, slip.year, slip.rings)
@@ -55,5 +68,13 @@ fn confirm(timber: Series, reference: Chronology, best: Match) -> Outcome {
 
 // This is the program's only use of the old sliding correlation.
 fn old_year(timber: Series, reference: Chronology) -> Int? {
+  // The old module is asked about the same widths and years, and its answer is passed on unchanged.
+  claim any Legacy.date(rings, years, first_year) returned answer {
+    identical(rings, timber.widths[..])
+      and identical(years, reference.series.widths[..])
+      and first_year == reference.first_year
+      and result == answer?.year
+  }
+
   Legacy.date(timber.widths, reference.series.widths, reference.first_year)?.year
 }

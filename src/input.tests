@@ -31,3 +31,11 @@ test "a reference's line has to be a year and a width" {
   line = each("1200", "1200 1 1", "1200.5 1", "1200 -1", "AD1200 1", "9223372036854775807 1")
   expect parse_reference(line) fails BadInput.bad_line(1, :not_a_year_and_width)
 }
+
+test "a year has to fit in 32 bits" {
+  expect parse_reference("2147483647 1").first_year == 2147483647
+  expect parse_reference(each("2147483648 1", "-2147483649 1")) fails BadInput.bad_line(
+    1,
+    :not_a_year_and_width,
+  )
+}

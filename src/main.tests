@@ -16,6 +16,9 @@ fn lab_files() -> FakeDisk {
   disk.files["beam"] = timber_file(timber_widths(1, 1450, 100))
   disk.files["stranger"] = timber_file(timber_widths(2, 1450, 100))
   disk.files["peg"] = timber_file(timber_widths(1, 1450, 1))
+  miscounted = timber_widths(1, 1450, 200)
+  disk.files["miscounted"] = timber_file(miscounted[..160] + miscounted[161..])
+  disk.files["latin1"] = [0x31, 0x20, 0x23, 0xb5]
   disk
 }
 
@@ -54,7 +57,11 @@ test "the rows are the five years with the highest t-values, whether or not ther
 }
 
 test "an undated timber exits with 1, and says why" {
-  (file, why) = each(("stranger", "the evidence is weak"), ("peg", "there's too little to compare"))
+  (file, why) = each(
+    ("stranger", "the evidence is weak"),
+    ("peg", "there's too little to compare"),
+    ("miscounted", "a ring may have been missed or counted twice"),
+  )
   Env.arguments = [file, "reference"]
   expect main() == 1 and printed_lines()[0] == "Undated: {why}."
 }
@@ -68,6 +75,7 @@ test "a year that the old module disputes isn't given" {
 test "a file that's missing or of the wrong kind exits with 2" {
   (timber, reference, message) = each(
     ("beam", "lost", `"lost": no such file or folder`),
+    ("latin1", "reference", `"latin1": it isn't UTF-8 text`),
     ("reference", "beam", "reference: line 1: expected one width, of 0 or more"),
     ("beam", "peg", "peg: line 1: expected a year and then a width, of 0 or more"),
   )

@@ -101,7 +101,8 @@ spec fn shared_r(timber: [Int], reference: [Int], first_year: Int, year: Int) ->
   pearson(shared(timber, year, reference, last_year), shared(reference, last_year, timber, year))
 }
 
-spec fn can_be_scored(timber: Series, reference: Chronology, year: Int) -> Bool {
+// At least 50 rings are shared, and both series vary over them.
+pub spec fn can_be_scored(timber: Series, reference: Chronology, year: Int) -> Bool {
   last_year = reference.first_year + reference.series.indices.size - 1
   rings = shared(timber.indices, year, reference.series.indices, last_year)
   rings.size >= 50
