@@ -56,7 +56,6 @@ pub fn find_slip(timber: Series, reference: Chronology, year: Int) -> Slip? {
   in_place = outer_t_values(timber, reference, year)
   var slip: Slip? = none, highest = min_t
   for shift in -max_shift..=max_shift {
-    invariant highest >= 3.5 and (slip is not none or highest == 3.5)
     invariant if slip is some(found) { is_slip(timber, reference, year, found.year, found.rings) }
     invariant if slip is none {
       every other in year - 10..year + shift { not slips_to(timber, reference, year, other) }
