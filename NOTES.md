@@ -30,6 +30,9 @@
 - The outermost ring may lie beyond the end of the reference, as long as 50 rings overlap it.
 - Nothing is added for missing sapwood or bark, so the year isn't necessarily that of the felling.
 - Near either end of a series, a ring is compared with the mean of the three or four rings there.
+- An index from the old detrending has to be the nearest whole number to the exact one, in
+  thousandths. An exact half may go either way. Among only absent rings, the index is 1000.
+- Of several outer stretches that fit another year better, the one with the highest t-value is named.
 - A position where either detrended series doesn't vary has no score, and isn't listed.
 - Scores are rounded down to two places before they're judged. A t-value above 999, such as a perfect
   correlation's, counts as 999.

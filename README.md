@@ -68,19 +68,31 @@ reference can't be seen. The check also withholds a few sound dates: none in 3,0
 that noise, 9 in 3,000 with that noise, and 30 in 3,000 with half as much again.
 
 ## What's proved, checked and tested
-**Proved,** for whatever scores the positions get:
-- A year is given only if it has the overlap, *t* and rank *t* above, no other year is nearly tied,
-  and no longer rival is convincing. The judging always picks a match that meets those rules, and
-  when it blames weak evidence, a tie or a longer rival, that's true of the scores.
-- Each position's overlap is the number of years that it shares with the reference, and at least 50.
-  The first shared ring is set against the right year, counting back from the outermost ring.
+**Proved,** from the two detrended series to the finding, for any run that doesn't panic:
+- Every year that leaves 50 shared rings, over which both series vary, is scored once. Its overlap is
+  the number of shared rings, and its scores come from all of them, each set against its own year,
+  counting back from the outermost ring. The *r* is Pearson's, from exact sums. The *t* comes from
+  that *r* and overlap, and the rank *t* from the ranks' *r* and the same overlap.
+- A year is given only if it has the overlap, *t* and rank *t* above, every other year that can be
+  scored is under 75% of its *t*, no longer rival is convincing, and no outer stretch fits a year
+  nearby better, by the figures above.
+- A year that meets all those rules is given, unless the old module differs. When weak evidence, a
+  tie, a longer rival or a miscount is blamed, that's true of the scores.
+- The table is made from the five highest *t*-values, in order, with the earlier year first in a tie.
+  A year that's given is the first of them.
+
+The code and its claims share the formula that turns *r* into *t*, and the rounding to two places, so
+those are only tested. No proof says that a year which meets the rules is the true one.
 
 **Checked on every run,** with a proof that the check can't be skipped:
-- The old detrending returned one index for each ring, within the bounds that the widths around it
-  allow. The formula for those bounds is only tested.
-- The old module gives the same year as any that's reported as a date.
+- The old detrending returned one index for each ring, which is the exact index rounded to the
+  nearest whole number. The formula for the exact index is only tested, against whole-number
+  arithmetic, and so is that a right series is accepted.
+- The old module, given the same widths and years, agrees with any date that's reported.
 
-**Only tested:** the Rust module, that every position is tried, the arithmetic of the scores, finding
-miscounted rings, reading the files and wording the report. The tests run old and new on hundreds of
-made-up timbers whose years are known, and the built program on 5,000 rings against 14,000 years,
-which takes under a second.
+**Only tested:** the Rust module, which of several slipped stretches is named, reading the files,
+wording the report and the exit codes. The tests compare every score, and the miscount check, with a
+plain version that shares no code with them. They hold the example above to its whole output, and the
+table of miscounts to its counts. They run old and new on hundreds of made-up timbers whose years are
+known, and the built program on 5,000 rings against 14,000 years, which takes under a second. The
+other rates above were measured once, and no test repeats them.
