@@ -64,8 +64,9 @@ the tree's own noise counts for about as much as the weather (a noise of 0.2 in 
 | 11 | 288 | 229 | 59 |
 
 A miscount of more than 10 rings isn't looked for, and one in rings that lie past the end of the
-reference can't be seen. The check also withholds a few sound dates: none in 3,000 timbers with half
-that noise, 9 in 3,000 with that noise, and 30 in 3,000 with half as much again.
+reference can't be seen. The check also withholds a few sound dates: 8 in 65,536 timbers with half
+that noise, 9 in 3,000 with that noise, and 30 in 3,000 with half as much again. A longer rival that
+was convincing by chance withheld another 9 of the 65,536.
 
 ## What's proved, checked and tested
 **Proved,** from the two detrended series to the finding, for any run that doesn't panic:

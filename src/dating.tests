@@ -15,12 +15,35 @@ fn with_copy_at_end(reference: [Width], timber: [Width], rings: Size) -> List<Wi
   reference[..reference.size - rings] + timber[..rings]
 }
 
-test "old and new both give a sound timber its true year" (forest: u8, end: u8, extra_rings: u8) {
+test "old and new both put a sound timber in its true year" (forest: u8, end: u8, extra_rings: u8) {
   year = 1290 + Int(end) * 5 / 4  // Some timbers run past each end of the reference.
   timber = timber_widths(forest, year, 90 + Int(extra_rings))
   reference = reference_widths(forest)
-  expect year_of(timber, reference) == year
   expect Legacy.date(timber, reference, reference_first_year)?.year == year
+
+  // Chance withholds about 1 of these dates in 4,000, in the two ways that are shown below.
+  outcome = outcome_of(timber, reference)
+  expect outcome is :dated(best) | :slipped(best, _) | :undated(:longer_rival(best, _))
+    and best.year == year
+}
+
+test "a thousand sound timbers all get their true years" {
+  set_time_limit(120s)
+  for forest in 0..1000 {
+    year = 1290 + forest * 7 % 319
+    timber = timber_widths(forest, year, 90 + forest % 256)
+    expect year_of(timber, reference_widths(forest)) == year
+  }
+}
+
+test "a sound timber loses its date if its last rings happen to fit another year" {
+  outcome = outcome_of(timber_widths(64, 1573, 96), reference_widths(64))
+  expect outcome is :slipped(Match { year: 1573, .. }, Slip { rings: 15, year: 1583 })
+}
+
+test "a sound timber loses its date if a longer overlap happens to be convincing" {
+  outcome = outcome_of(timber_widths(202, 1295, 236), reference_widths(202))
+  expect outcome is :undated(:longer_rival(Match { year: 1295, .. }, Match { year: 1487, .. }))
 }
 
 test "a noisy timber gets its true year or none, and the old module never disputes it" {
