@@ -11,6 +11,11 @@ test "widths read back as they were written" (first: Width, rest: List<Width>) {
   expect parse_timber(widths.map(width => "{width}").join("\n")) == widths
 }
 
+test "a comment ends at a carriage return, as in a file from an old Mac" {
+  expect parse_timber("1.5\n# sapwood\r0.9\r0.8\r") == [1.5, 0.9, 0.8]
+  expect parse_reference("1200 1 # first\r1201 2\r").widths == [1.0, 2.0]
+}
+
 test "a reference may start before the common era, and has a year 0" {
   expect parse_reference("-1 0.9\n0\t1.1 # 1 BC\n1 1\n")
     == Reference { first_year: -1, widths: [0.9, 1.1, 1.0] }
