@@ -16,6 +16,49 @@ test "a comment ends at a carriage return, as in a file from an old Mac" {
   expect parse_reference("1200 1 # first\r1201 2\r").widths == [1.0, 2.0]
 }
 
+// Everything that Unicode says ends a line.
+table LineEnd         | text: Str {
+  line_feed           | "\n"
+  carriage_return     | "\r"
+  both                | "\r\n"
+  vertical_tab        | "\u{b}"
+  form_feed           | "\u{c}"
+  next_line           | "\u{85}"
+  line_separator      | "\u{2028}"
+  paragraph_separator | "\u{2029}"
+}
+
+type Remark = no_remark | beside | below
+
+// A ring's width, and how its line is written.
+data Entry { width: Width, remark: Remark, end: LineEnd }
+
+fn Entry.written(self) -> Text {
+  match @remark {
+    :no_remark => "{@width}{@end.text}"
+    :beside => "{@width} # narrow{@end.text}"
+    :below => "{@width}{@end.text}# sapwood{@end.text}"
+  }
+}
+
+test "every ring is read, however the lines end" (first: Entry, rest: List<Entry>) {
+  entries = [first] + rest
+  var timber = "", reference = ""
+  for year, entry in entries {
+    timber.add(entry.written())
+    reference.add("{year} {entry.written()}")
+  }
+
+  widths = entries.map(entry => entry.width)
+  expect parse_timber(timber) == widths
+  expect parse_reference(reference) == Reference { first_year: 0, widths }
+}
+
+test "each line end counts once in a bad line's number" {
+  end = each(LineEnd.all).text
+  expect parse_timber("1{end}{end}wide{end}") fails BadInput.bad_line(3, :not_a_width)
+}
+
 test "a reference may start before the common era, and has a year 0" {
   expect parse_reference("-1 0.9\n0\t1.1 # 1 BC\n1 1\n")
     == Reference { first_year: -1, widths: [0.9, 1.1, 1.0] }
