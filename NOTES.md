@@ -38,3 +38,4 @@
   correlation's, counts as 999.
 - Files are UTF-8, and blank lines are ignored. A file with no widths, or a year that doesn't fit in
   32 bits, is bad input.
+- A line, and so a comment, ends at LF, CR LF, a lone CR or any other of Unicode's line ends.

@@ -40,21 +40,34 @@ pub fn parse_reference(text: Str) -> Reference {
 
 fn parse_width(word: Str) -> Width? { Width.of(try word.to_float()) }
 
-fn parse_dated_width(words: [Str]) -> (i32, Width)? {
+fn parse_dated_width(words: [Text]) -> (i32, Width)? {
   [year, width] = words else return none
   (try i32.of(try year.to_int()), try parse_width(width))
 }
 
-type Line { number: Int, words: List<Str> }
+type Line { number: Int, words: List<Text> }
 
 fn Line.error(self, problem: Problem) -> BadInput { :bad_line(@number, problem) }
 
+// Unicode's line ends besides LF. A comment that ran past one would hide the next ring. CR LF comes
+// first, so that it counts as one.
+const other_line_ends: List<Text> = [
+  "\r\n",
+  "\r",
+  "\u{b}",
+  "\u{c}",
+  "\u{85}",
+  "\u{2028}",
+  "\u{2029}",
+]
+
 // Leaves out blank lines, comments and a byte-order mark.
 fn data_lines(text: Str) -> List<Line> {
-  var lines = List<Line>()
-  for index, line in text.trim_prefix("\u{feff}").lines() {
+  var plain: Text = text, lines = List<Line>()
+  for end in other_line_ends { plain = plain.replace(end, "\n") }
+  for index, line in plain.trim_prefix("\u{feff}").lines() {
     (content, _) = line.cut('#')
-    words = content.words().list()
+    words = content.words().map(word => "{word}")
     if not words.is_empty() { lines.push(Line { number: index + 1, words }) }
   }
 
