@@ -59,6 +59,11 @@ test "each line end counts once in a bad line's number" {
   expect parse_timber("1{end}{end}wide{end}") fails BadInput.bad_line(3, :not_a_width)
 }
 
+test "a spreadsheet's error in place of a width isn't skipped as a comment" {
+  cell = each("#N/A", "#DIV/0!", "#VALUE!", "#####")
+  expect parse_timber("1.5\n{cell}\n0.8\n") fails BadInput.bad_line(2, _)
+}
+
 test "a reference may start before the common era, and has a year 0" {
   expect parse_reference("-1 0.9\n0\t1.1 # 1 BC\n1 1\n")
     == Reference { first_year: -1, widths: [0.9, 1.1, 1.0] }
