@@ -64,6 +64,35 @@ test "a spreadsheet's error in place of a width isn't skipped as a comment" {
   expect parse_timber("1.5\n{cell}\n0.8\n") fails BadInput.bad_line(2, _)
 }
 
+type Piece = mark | space | digit | letters | slash
+
+table spelling(piece: Piece) -> Str {
+  :mark    => "#"
+  :space   => " "
+  :digit   => "7"
+  :letters => "NA"
+  :slash   => "/"
+}
+
+type Cell = List<Piece> where it.size <= 5
+
+test "only a blank line or a plain comment among the rings is passed over" (cell: Cell) {
+  line = cell.map(piece => spelling(piece)).join("")
+  timber = "1.5\n{line}\n0.8\n"
+  if line.words().first() is none | some("#") {
+    expect parse_timber(timber) == [1.5, 0.8]
+  } else {
+    // It's counted as a ring, or else the file is refused.
+    rings = parse_timber(timber).size catch :bad_line(2, _) { return }
+    expect rings == 3
+  }
+}
+
+test "a comment needs no space where it can't stand for a lost ring" {
+  expect parse_timber("#beam4\n#####\n1.5#pith\n0.8 #bark\n") == [1.5, 0.8]
+  expect parse_reference("#oak\n1200 1\n#thin\n1201 2\n").widths == [1.0, 2.0]
+}
+
 test "a reference may start before the common era, and has a year 0" {
   expect parse_reference("-1 0.9\n0\t1.1 # 1 BC\n1 1\n")
     == Reference { first_year: -1, widths: [0.9, 1.1, 1.0] }
