@@ -26,7 +26,9 @@ With samples/stranger.txt, a beam from another forest, it says `Undated: the evi
 - **The timber's file** has one width on each line, from the innermost ring outward.
 - **The reference's file** has a year and a width (or a ring index) on each line, for consecutive
   years. 1 BC is year 0, and 2 BC is -1.
-- Widths can be in any unit, and an absent ring is 0. `#` starts a comment.
+- Widths can be in any unit, and an absent ring is 0.
+- `#` starts a comment. After a timber's first width, a comment on a line of its own needs a space
+  after the `#`, so that a spreadsheet's `#N/A` is refused and doesn't lose a ring.
 
 The exit code is 0 for a date, 1 for an undated timber, 2 for bad input, 3 if the output was lost,
 and 4 if the old detrending returned an impossible series.

@@ -4,16 +4,26 @@ import ./series { Width }
 
 pub data Reference { first_year: i32, widths: List<Width> }
 
-pub type Problem = not_a_width | not_a_year_and_width | out_of_sequence(year: Int, expected: Int)
+pub type Problem =
+  | not_a_width
+  | unclear_comment
+  | not_a_year_and_width
+  | out_of_sequence(year: Int, expected: Int)
 
 pub type BadInput = no_rings | bad_line(number: Int, problem: Problem)
 
 // One width on each line, from the innermost ring to the outermost.
 pub fn parse_timber(text: Str) -> List<Width> {
   var widths = List<Width>()
-  for line in data_lines(text) {
-    [word] = line.words else fail line.error(:not_a_width)
-    widths.push(parse_width(word) else fail line.error(:not_a_width))
+  for line in numbered_lines(text) {
+    match line.words() {
+      // Before the first width, a lost ring can't move the date.
+      [] => if line.may_be_failed_cell() and not widths.is_empty() {
+        fail line.error(:unclear_comment)
+      }
+      [word] => widths.push(parse_width(word) else fail line.error(:not_a_width))
+      else => fail line.error(:not_a_width)
+    }
   }
 
   if widths.is_empty() { fail BadInput.no_rings }
@@ -23,8 +33,10 @@ pub fn parse_timber(text: Str) -> List<Width> {
 // A year and its width on each line, for consecutive years.
 pub fn parse_reference(text: Str) -> Reference {
   var first_year: i32? = none, widths = List<Width>()
-  for line in data_lines(text) {
-    (year, width) = parse_dated_width(line.words) else fail line.error(:not_a_year_and_width)
+  for line in numbered_lines(text) {
+    words = line.words()
+    if words.is_empty() { continue }
+    (year, width) = parse_dated_width(words) else fail line.error(:not_a_year_and_width)
     if first_year is some(first) {
       expected = Int(first) + widths.size
       if year != expected { fail line.error(:out_of_sequence(year, expected)) }
@@ -40,12 +52,23 @@ pub fn parse_reference(text: Str) -> Reference {
 
 fn parse_width(word: Str) -> Width? { Width.of(try word.to_float()) }
 
-fn parse_dated_width(words: [Text]) -> (i32, Width)? {
+fn parse_dated_width(words: [Str]) -> (i32, Width)? {
   [year, width] = words else return none
   (try i32.of(try year.to_int()), try parse_width(width))
 }
 
-type Line { number: Int, words: List<Text> }
+type Line { number: Int, text: Text }
+
+// The words before any comment.
+fn Line.words(self) -> List<Str> {
+  (content, _) = @text.cut('#')
+  content.words().list()
+}
+
+// A spreadsheet writes #N/A, #DIV/0! or the like where it has no number.
+fn Line.may_be_failed_cell(self) -> Bool {
+  @text.words().first() is some(word) and word.starts_with("#") and word != "#"
+}
 
 fn Line.error(self, problem: Problem) -> BadInput { :bad_line(@number, problem) }
 
@@ -61,14 +84,12 @@ const other_line_ends: List<Text> = [
   "\u{2029}",
 ]
 
-// Leaves out blank lines, comments and a byte-order mark.
-fn data_lines(text: Str) -> List<Line> {
+// Leaves out a byte-order mark.
+fn numbered_lines(text: Str) -> List<Line> {
   var plain: Text = text, lines = List<Line>()
   for end in other_line_ends { plain = plain.replace(end, "\n") }
   for index, line in plain.trim_prefix("\u{feff}").lines() {
-    (content, _) = line.cut('#')
-    words = content.words().map(word => "{word}")
-    if not words.is_empty() { lines.push(Line { number: index + 1, words }) }
+    lines.push(Line { number: index + 1, text: line })
   }
 
   lines
@@ -79,6 +100,8 @@ pub BadInput is Shown {
     match self {
       :no_rings => "there are no ring widths"
       :bad_line(number, :not_a_width) => "line {number}: expected one width, of 0 or more"
+      :bad_line(number, :unclear_comment) =>
+        "line {number}: expected a width, or a comment with a space after its #"
       :bad_line(number, :not_a_year_and_width) =>
         "line {number}: expected a year and then a width, of 0 or more"
       :bad_line(number, :out_of_sequence(year, expected)) =>

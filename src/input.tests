@@ -61,7 +61,7 @@ test "each line end counts once in a bad line's number" {
 
 test "a spreadsheet's error in place of a width isn't skipped as a comment" {
   cell = each("#N/A", "#DIV/0!", "#VALUE!", "#####")
-  expect parse_timber("1.5\n{cell}\n0.8\n") fails BadInput.bad_line(2, _)
+  expect parse_timber("1.5\n{cell}\n0.8\n") fails BadInput.bad_line(2, :unclear_comment)
 }
 
 type Piece = mark | space | digit | letters | slash

@@ -18,6 +18,7 @@ fn lab_files() -> FakeDisk {
   disk.files["peg"] = timber_file(timber_widths(1, 1450, 1))
   miscounted = timber_widths(1, 1450, 200)
   disk.files["miscounted"] = timber_file(miscounted[..160] + miscounted[161..])
+  disk.files["sheet"] = copy "1.5\n#N/A\n0.8\n".bytes
   disk.files["latin1"] = [0x31, 0x20, 0x23, 0xb5]
   disk
 }
@@ -77,6 +78,11 @@ test "a file that's missing or of the wrong kind exits with 2" {
     ("beam", "lost", `"lost": no such file or folder`),
     ("latin1", "reference", `"latin1": it isn't UTF-8 text`),
     ("reference", "beam", "reference: line 1: expected one width, of 0 or more"),
+    (
+      "sheet",
+      "reference",
+      "sheet: line 2: expected a width, or a comment with a space after its #",
+    ),
     ("beam", "peg", "peg: line 1: expected a year and then a width, of 0 or more"),
   )
   Env.arguments = [timber, reference]
