@@ -13,7 +13,17 @@
 - **How large a miscount should be looked for?** SPEC.md only speaks of one ring. Up to 10 together
   are, since 3 missed rings often gave a wrong date. Looking beyond 2 withholds up to 4 more sound
   dates in 1,000, in the noisiest timbers tried. Rule 2 still can't be promised for a miscounted
-  timber, and README.md says how often it fails.
+  timber, and README.md says how often it fails. With 20 rings lost 100 from the end of 320, half of
+  300 timbers got a wrong date, and 42 of those listed the true year as a rival with a t of 6 or more.
+- **Should a blank line among a timber's widths be refused?** It's ignored, so that rings can be
+  grouped. But an empty spreadsheet cell looks the same, and near the end it puts the date a year off.
+- **Should a last width of 999, or of 0, be refused?** Each counts as a ring, since either could be
+  one. If it's the Tucson format's end mark, or padding, the date is a year late for each.
+- **Should a date come with a warning when the timber runs past the reference's end?** It has none,
+  though a miscount in those rings can never be seen.
+- **Should rings be ranked within the overlap alone?** They're ranked within their whole series, which
+  is done just once. Ranking each overlap would be slower and would change the scores, but would stop
+  about half of the false dates that freak rings give in a quiet part of the reference.
 
 ## Rules that must always hold
 1. A timber is never given a year other than the one that the old module gives it.

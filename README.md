@@ -45,15 +45,17 @@ The best position gives a date only if it passes all of these. Otherwise the rea
 |-|-|
 | An overlap of 50 rings | Chance gives handsome correlations over fewer, so shorter overlaps aren't tried. |
 | *t* of 6 | The customary 3.5 is far too low when hundreds of years are tried. Against 400 years, a third of unrelated made-up timbers reached 4, and 3% reached 5. |
-| Rank *t* of 5 | This is *t* for the ranks of the detrended rings. Two freak rings that line up can carry *t*, but not this. It's a little lower, since ranks lose some of a true match. |
+| Rank *t* of 5 | This is *t* for each detrended ring's rank in its whole series. Freak rings that line up easily carry *t*, and carry this much less often. It's a little lower, since ranks lose some of a true match. |
 | Every other year under 75% of its *t* | Anything closer is a near tie. At *t* = 6 that's 4.5, just above what chance usually gives. As a ratio, it also sees 20 against 18 as a tie. |
 | No longer rival that's convincing | A rival with over a tenth more overlap, which passes the first three tests, is never overruled. |
 | Outer rings that fit no year nearby better | A missed or doubled ring puts the date off by one. So each outer stretch of 15, 20, 25… rings is tried up to 10 years off, where a better fit with *t* of 3.5 withholds the date. From 3 years off, its *t* has to be better by over 4, or chance would withhold a tenth of noisy timbers' dates. |
-| The same year from the old module | The lab's published dates have to stand. |
+| The same year from the old module | The lab's published dates have to stand. It has the same widths and statistic, so it's no second opinion on a miscount or a chance match. |
 
 **A date is evidence, and not a certainty.** Of unrelated made-up timbers, 6 in 5,000 got a date by
 chance against a 400-year reference, and 9 in 1,000 against 12,000 years, so use a reference that's
-no longer than it needs to be.
+no longer than it needs to be. Freak rings add to that. Of 1,000 unrelated timbers of 55 rings,
+against 1,000 years, 7 got a date when a tenfold ring in each series lined up, and 82 when two did.
+That rose to 252 when the two lay in a part of the reference that varied half as much as the rest.
 
 **A miscount can still give a wrong date,** the more often the fewer rings lie beyond it, and the
 noisier the timber is. These are the wrong dates given to 300 made-up timbers of 150 rings, in which
@@ -75,12 +77,14 @@ was convincing by chance withheld another 9 of the 65,536.
 - Every year that leaves 50 shared rings, over which both series vary, is scored once. Its overlap is
   the number of shared rings, and its scores come from all of them, each set against its own year,
   counting back from the outermost ring. The *r* is Pearson's, from exact sums. The *t* comes from
-  that *r* and overlap, and the rank *t* from the ranks' *r* and the same overlap.
+  that *r* and overlap, and the rank *t* from the ranks' *r* and the same overlap. A ring is ranked
+  within its whole series, so years outside the overlap affect the rank *t* too.
 - A year is given only if it has the overlap, *t* and rank *t* above, every other year that can be
-  scored is under 75% of its *t*, no longer rival is convincing, and no outer stretch fits a year
-  nearby better, by the figures above.
+  scored is under 75% of its *t*, no longer rival is convincing, and no outer stretch of the shared
+  rings fits a year nearby better, by the figures above.
 - A year that meets all those rules is given, unless the old module differs. When weak evidence, a
-  tie, a longer rival or a miscount is blamed, that's true of the scores.
+  tie, a longer rival or a miscount is blamed, that's true of the scores. "Weak" speaks only of the
+  year with the highest *t*.
 - The table is made from the five highest *t*-values, in order, with the earlier year first in a tie.
   A year that's given is the first of them.
 

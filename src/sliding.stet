@@ -22,7 +22,7 @@ pub data Match {
   overlap: Int,   // how many rings lie within the reference
   r: Score,       // Pearson's correlation between the two series of indices
   t: Score,       // Student's t for that correlation and overlap
-  rank_t: Score,  // the same for the indices' ranks, which one freak ring can't carry
+  rank_t: Score,  // the same for the indices' ranks in each whole series, to resist freak rings
 }
 
 // Tries each year for the outermost ring, including those that put part of the timber outside the
