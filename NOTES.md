@@ -1,40 +1,29 @@
 # Notes
 
 ## Open questions
-- **Should the command run the old sliding correlation, or only the tests?** SPEC.md retires it, but
-  also says that the program checks its answer against the old module. The command runs it before it
-  gives any date, and leaves the timber undated if the two differ.
-- **What if a shorter overlap outscores a longer match that's convincing too?** The shorter mustn't
-  win, but the old module goes by score alone, so giving the longer one's year would contradict it.
-  The timber is left undated, and both years are named.
-- **Should a timber that seems miscounted get a date?** The old module gives it one, which is a year
-  off if the slip is in the outer part. Here it's left undated, even though old and new agree. So a
-  date that the lab published may be withheld, for this or for weak evidence, but is never changed.
-- **How large a miscount should be looked for?** SPEC.md only speaks of one ring. Up to 10 together
-  are, since 3 missed rings often gave a wrong date. Looking beyond 2 withholds up to 4 more sound
-  dates in 1,000, in the noisiest timbers tried. Rule 2 still can't be promised for a miscounted
-  timber, and README.md says how often it fails. With 20 rings lost 100 from the end of 320, half of
-  300 timbers got a wrong date, and 42 of those listed the true year as a rival with a t of 6 or more.
 - **Should a blank line among a timber's widths be refused?** It's ignored, so that rings can be
   grouped. But an empty spreadsheet cell looks the same, and near the end it puts the date a year off.
 - **Should a last width of 999, or of 0, be refused?** Each counts as a ring, since either could be
   one. If it's the Tucson format's end mark, or padding, the date is a year late for each.
 - **Should a date come with a warning when the timber runs past the reference's end?** It has none,
   though a miscount in those rings can never be seen.
-- **Should rings be ranked within the overlap alone?** They're ranked within their whole series, which
-  is done just once. Ranking each overlap would be slower and would change the scores, but would stop
-  about half of the false dates that freak rings give in a quiet part of the reference.
 
 ## Rules that must always hold
-1. A timber is never given a year other than the one that the old module gives it.
+1. A timber is never given a year other than the one that the old module gives it. So a date that
+   the lab published may be withheld, but is never changed.
 2. The year is that of the outermost measured ring, never one off, even where the timber runs past
-   an end of the reference.
+   an end of the reference. The limit is a timber that was miscounted: up to ten rings together are
+   looked for, and README.md gives the rates of those that get through.
 3. A handsome correlation over a short overlap never beats a convincing long match.
 4. When the evidence is weak, or two years are nearly tied, the timber is left undated and I'm told
    why. When one year clearly wins, I get it.
 5. No date rests on a series from the old detrending that wasn't checked against my ring widths.
 
 ## Other rules
+- The command runs the old dating before it gives a date, and leaves the timber undated if they differ.
+- A shorter overlap that outscores a convincing longer one leaves the timber undated, and both years
+  are named. "Longer" is over a tenth more rings.
+- Rings are ranked within their whole series, and not within each overlap.
 - The "nearest rivals" are the four years with the next highest t-values. Of equal scores, the
   earlier year is listed first.
 - The outermost ring may lie beyond the end of the reference, as long as 50 rings overlap it.

@@ -67,10 +67,12 @@ the tree's own noise counts for about as much as the weather (a noise of 0.2 in 
 | 3 | 263 | 70 | 6 |
 | 11 | 288 | 229 | 59 |
 
-A miscount of more than 10 rings isn't looked for, and one in rings that lie past the end of the
-reference can't be seen. The check also withholds a few sound dates: 8 in 65,536 timbers with half
-that noise, 9 in 3,000 with that noise, and 30 in 3,000 with half as much again. A longer rival that
-was convincing by chance withheld another 9 of the 65,536.
+A miscount of more than 10 rings isn't looked for: with 20 lost 100 from the end of 320, half of 300
+timbers got a wrong date. One in rings that lie past the end of the reference can't be seen.
+
+The check also withholds a few sound dates: 8 in 65,536 timbers with half the table's noise, 9 in
+3,000 with that noise, and 30 in 3,000 with half as much again. A longer rival that was convincing by
+chance withheld another 9 of the 65,536.
 
 ## What's proved, checked and tested
 **Proved,** from the two detrended series to the finding, for any run that doesn't panic:
