@@ -95,3 +95,26 @@ test "a bad series from the old detrending exits with 4" {
   expect main() == 4 and Stdout.out.is_empty()
   expect Log.lines == ["ringdate: beam: the old detrending gave 96 indices for 100 rings"]
 }
+
+const sample_beam: Str = embed "../samples/beam.txt"
+const sample_reference: Str = embed "../samples/reference.txt"
+
+fn lines_of(text: Str) -> List<Text> { text.lines().map(line => "{line}") }
+
+// Runs the command on files with these lines, and returns its exit code.
+fn run_on(timber: [Text], reference: [Text]) -> u8 {
+  Fs.files["beam.txt"] = "{timber.join("\n")}\n".into_bytes()
+  Fs.files["reference.txt"] = "{reference.join("\n")}\n".into_bytes()
+  Env.arguments = ["beam.txt", "reference.txt"]
+  main()
+}
+
+test "the sample beam is refused if one of its cells is empty" {
+  var beam = lines_of(sample_beam)
+  beam[79] = ""
+  expect run_on(beam, lines_of(sample_reference)) == 2 and Stdout.out.is_empty()
+  expect Log.lines == [
+    "ringdate: beam.txt: line 80: a blank line among the widths may be a lost ring. "
+      + "Write 0 for an absent ring, or # to group rings",
+  ]
+}
