@@ -14,6 +14,13 @@ pub type BadInput = no_rings | bad_line(number: Int, problem: Problem)
 
 // One width on each line, from the innermost ring to the outermost.
 pub fn parse_timber(text: Str) -> List<Width> {
+  // Each line with a width is one ring, and nothing between them could be a ring that was lost.
+  claim if succeeds {
+    result == numbered_lines(text).filter_map(line => line.width())
+  }
+
+  claim if succeeds { has_no_gap(numbered_lines(text)) }
+
   var widths = List<Width>()
   for line in numbered_lines(text) {
     match line.words() {
@@ -28,6 +35,21 @@ pub fn parse_timber(text: Str) -> List<Width> {
 
   if widths.is_empty() { fail BadInput.no_rings }
   widths
+}
+
+// Each line between two widths is a width too, or a comment whose # stands alone.
+spec fn has_no_gap(lines: [Line]) -> Bool {
+  every outer in 0..lines.size {
+    every at in 0..outer {
+      if lines[outer].width() is not none and has_width_before(lines, at) {
+        lines[at].width() is not none or lines[at].text.words().first() == "#"
+      }
+    }
+  }
+}
+
+spec fn has_width_before(lines: [Line], at: Size) -> Bool {
+  any inner in 0..min(at, lines.size) { lines[inner].width() is not none }
 }
 
 // A year and its width on each line, for consecutive years.
@@ -63,6 +85,11 @@ type Line { number: Int, text: Text }
 fn Line.words(self) -> List<Str> {
   (content, _) = @text.cut('#')
   content.words().list()
+}
+
+fn Line.width(self) -> Width? {
+  [word] = @words() else return none
+  parse_width(word)
 }
 
 // A spreadsheet writes #N/A, #DIV/0! or the like where it has no number.

@@ -88,6 +88,40 @@ test "only a blank line or a plain comment among the rings is passed over" (cell
   }
 }
 
+// What a line of a timber's file may hold.
+table Row       | text: Str       | is_ring: Bool | is_blank: Bool {
+  ring          | "1.5"           | true          | false
+  remarked_ring | " 1.5 # narrow" | true          | false
+  comment       | "# sapwood"     | false         | false
+  group_mark    | "\t#"           | false         | false
+  empty         | ""              | false         | true
+  white_space   | " \t"           | false         | true
+}
+
+test "a timber is refused at its first blank line between widths, and only there" (
+  rows: List<Row>,
+  end: LineEnd,
+) {
+  timber = rows.map(row => "{row.text}{end.text}").join("")
+  for at, row in rows {
+    if row.is_blank and rows[..at].any(it => it.is_ring) and rows[at..].any(it => it.is_ring) {
+      expect parse_timber(timber) fails BadInput.bad_line(number, _) and number == at + 1
+      return
+    }
+  }
+
+  rings = rows.count(row => row.is_ring)
+  if rings == 0 {
+    expect parse_timber(timber) fails BadInput.no_rings
+  } else {
+    expect parse_timber(timber) == List.filled(rings, 1.5)
+  }
+}
+
+test "a reference may have blank lines anywhere" {
+  expect parse_reference("\n1200 1\n\n \t\n1201 2\n\n").widths == [1.0, 2.0]
+}
+
 test "a comment needs no space where it can't stand for a lost ring" {
   expect parse_timber("#beam4\n#####\n1.5#pith\n0.8 #bark\n") == [1.5, 0.8]
   expect parse_reference("#oak\n1200 1\n#thin\n1201 2\n").widths == [1.0, 2.0]
