@@ -1,8 +1,6 @@
 # Notes
 
 ## Open questions
-- **Should a blank line among a timber's widths be refused?** It's ignored, so that rings can be
-  grouped. But an empty spreadsheet cell looks the same, and near the end it puts the date a year off.
 - **Should a last width of 999, or of 0, be refused?** Each counts as a ring, since either could be
   one. If it's the Tucson format's end mark, or padding, the date is a year late for each.
 - **Should a date come with a warning when the timber runs past the reference's end?** It has none,
@@ -18,6 +16,8 @@
 4. When the evidence is weak, or two years are nearly tied, the timber is left undated and I'm told
    why. When one year clearly wins, I get it.
 5. No date rests on a series from the old detrending that wasn't checked against my ring widths.
+6. In a timber's file that's accepted, each line from the first width to the last is one ring or a
+   plain comment.
 
 ## Other rules
 - The command runs the old dating before it gives a date, and leaves the timber undated if they differ.
@@ -35,6 +35,8 @@
 - A position where either detrended series doesn't vary has no score, and isn't listed.
 - Scores are rounded down to two places before they're judged. A t-value above 999, such as a perfect
   correlation's, counts as 999.
-- Files are UTF-8, and blank lines are ignored. A file with no widths, or a year that doesn't fit in
-  32 bits, is bad input.
+- Files are UTF-8. A file with no widths, or a year that doesn't fit in 32 bits, is bad input.
+- White space means spaces and tabs. A line with only a no-break space, or the like, is bad input
+  wherever it is.
+- If a file has several bad lines, the first is named.
 - A line, and so a comment, ends at LF, CR LF, a lone CR or any other of Unicode's line ends.

@@ -29,6 +29,12 @@ With samples/stranger.txt, a beam from another forest, it says `Undated: the evi
 - Widths can be in any unit, and an absent ring is 0.
 - `#` starts a comment. After a timber's first width, a comment on a line of its own needs a space
   after the `#`, so that a spreadsheet's `#N/A` is refused and doesn't lose a ring.
+- A blank line between a timber's first and last widths is refused, since an empty cell looks the
+  same. Write 0 for an absent ring, or `#` to group rings. Other blank lines are ignored, as are all
+  those in a reference.
+
+A ring that left no line in the file can't be noticed in reading it. Only the miscount check below
+can find that, and it often doesn't.
 
 The exit code is 0 for a date, 1 for an undated timber, 2 for bad input, 3 if the output was lost,
 and 4 if the old detrending returned an impossible series.

@@ -7,6 +7,7 @@ pub data Reference { first_year: i32, widths: List<Width> }
 pub type Problem =
   | not_a_width
   | unclear_comment
+  | blank_among_widths
   | not_a_year_and_width
   | out_of_sequence(year: Int, expected: Int)
 
@@ -21,15 +22,28 @@ pub fn parse_timber(text: Str) -> List<Width> {
 
   claim if succeeds { has_no_gap(numbered_lines(text)) }
 
+  lines = numbered_lines(text)
+  outermost = lines.find_last_where(line => line.width() is not none)
   var widths = List<Width>()
-  for line in numbered_lines(text) {
-    match line.words() {
-      // Before the first width, a lost ring can't move the date.
-      [] => if line.may_be_failed_cell() and not widths.is_empty() {
-        fail line.error(:unclear_comment)
+  for at, line in lines {
+    invariant widths == lines[..at].filter_map(done => done.width())
+    invariant has_width_before(lines, at) == not widths.is_empty()
+    invariant every done in 0..at {
+      if has_width_before(lines, done) and outermost is some(end) and done < end {
+        is_ring_or_comment(lines[done])
       }
-      [word] => widths.push(parse_width(word) else fail line.error(:not_a_width))
-      else => fail line.error(:not_a_width)
+    }
+
+    if line.width() is some(width) {
+      widths.push(width)
+    } else if not line.words().is_empty() {
+      fail line.error(:not_a_width)
+    } else if not widths.is_empty() {  // Before the first width, a lost ring can't move the date.
+      // A spreadsheet writes nothing, or #N/A, #DIV/0! or the like, where it has no number.
+      match line.text.words().first() {
+        none => if outermost is some(end) and at < end { fail line.error(:blank_among_widths) }
+        some(word) => if word != "#" { fail line.error(:unclear_comment) }
+      }
     }
   }
 
@@ -42,10 +56,14 @@ spec fn has_no_gap(lines: [Line]) -> Bool {
   every outer in 0..lines.size {
     every at in 0..outer {
       if lines[outer].width() is not none and has_width_before(lines, at) {
-        lines[at].width() is not none or lines[at].text.words().first() == "#"
+        is_ring_or_comment(lines[at])
       }
     }
   }
+}
+
+spec fn is_ring_or_comment(line: Line) -> Bool {
+  line.width() is not none or line.text.words().first() == "#"
 }
 
 spec fn has_width_before(lines: [Line], at: Size) -> Bool {
@@ -92,11 +110,6 @@ fn Line.width(self) -> Width? {
   parse_width(word)
 }
 
-// A spreadsheet writes #N/A, #DIV/0! or the like where it has no number.
-fn Line.may_be_failed_cell(self) -> Bool {
-  @text.words().first() is some(word) and word.starts_with("#") and word != "#"
-}
-
 fn Line.error(self, problem: Problem) -> BadInput { :bad_line(@number, problem) }
 
 // Unicode's line ends besides LF. A comment that ran past one would hide the next ring. CR LF comes
@@ -129,6 +142,10 @@ pub BadInput is Shown {
       :bad_line(number, :not_a_width) => "line {number}: expected one width, of 0 or more"
       :bad_line(number, :unclear_comment) =>
         "line {number}: expected a width, or a comment with a space after its #"
+      :bad_line(number, :blank_among_widths) => {
+        advice: LogLine = "Write 0 for an absent ring, or # to group rings"
+        "line {number}: a blank line among the widths may be a lost ring. {advice}"
+      }
       :bad_line(number, :not_a_year_and_width) =>
         "line {number}: expected a year and then a width, of 0 or more"
       :bad_line(number, :out_of_sequence(year, expected)) =>

@@ -1,4 +1,4 @@
-expect parse_timber("\u{feff}# beam 4\r\n1.25\r\n\r\n\t0 # absent\r\n98") == [1.25, 0.0, 98.0]
+expect parse_timber("\u{feff}# beam 4\r\n\r\n1.25\r\n\t0 # absent\r\n98") == [1.25, 0.0, 98.0]
 expect parse_timber("# nothing yet\n") fails BadInput.no_rings
 
 test "a timber's line has to be one width" {
@@ -76,10 +76,10 @@ table spelling(piece: Piece) -> Str {
 
 type Cell = List<Piece> where it.size <= 5
 
-test "only a blank line or a plain comment among the rings is passed over" (cell: Cell) {
+test "only a plain comment among the rings is passed over" (cell: Cell) {
   line = cell.map(piece => spelling(piece)).join("")
   timber = "1.5\n{line}\n0.8\n"
-  if line.words().first() is none | some("#") {
+  if line.words().first() == "#" {
     expect parse_timber(timber) == [1.5, 0.8]
   } else {
     // It's counted as a ring, or else the file is refused.
@@ -105,7 +105,8 @@ test "a timber is refused at its first blank line between widths, and only there
   timber = rows.map(row => "{row.text}{end.text}").join("")
   for at, row in rows {
     if row.is_blank and rows[..at].any(it => it.is_ring) and rows[at..].any(it => it.is_ring) {
-      expect parse_timber(timber) fails BadInput.bad_line(number, _) and number == at + 1
+      expect parse_timber(timber) fails BadInput.bad_line(number, :blank_among_widths)
+        and number == at + 1
       return
     }
   }
@@ -116,6 +117,11 @@ test "a timber is refused at its first blank line between widths, and only there
   } else {
     expect parse_timber(timber) == List.filled(rings, 1.5)
   }
+}
+
+test "of a blank line among the widths and another bad line, the earlier is named" {
+  expect parse_timber("1\n\nwide\n2\n") fails BadInput.bad_line(2, :blank_among_widths)
+  expect parse_timber("1\nwide\n\n2\n") fails BadInput.bad_line(2, :not_a_width)
 }
 
 test "a reference may have blank lines anywhere" {

@@ -101,6 +101,11 @@ const sample_reference: Str = embed "../samples/reference.txt"
 
 fn lines_of(text: Str) -> List<Text> { text.lines().map(line => "{line}") }
 
+// The sample reference has a heading, and then starts in 1370.
+fn reference_until(last_year: Int) -> List<Text> {
+  lines_of(sample_reference)[..2 + last_year - 1370]
+}
+
 // Runs the command on files with these lines, and returns its exit code.
 fn run_on(timber: [Text], reference: [Text]) -> u8 {
   Fs.files["beam.txt"] = "{timber.join("\n")}\n".into_bytes()
@@ -116,5 +121,27 @@ test "the sample beam is refused if one of its cells is empty" {
   expect Log.lines == [
     "ringdate: beam.txt: line 80: a blank line among the widths may be a lost ring. "
       + "Write 0 for an absent ring, or # to group rings",
+  ]
+}
+
+test "blank lines around the widths or in the reference, an inner 0 and # lines are accepted" {
+  var beam = lines_of(sample_beam), reference = reference_until(1487)
+  beam[30] = "0"
+  beam = ["", beam[0], " "] + beam[1..70] + ["#", "# sapwood"] + beam[70..] + ["", "# end", ""]
+  reference.insert(81, "")
+  reference.insert(31, "")
+  expect run_on(beam, reference) == 0
+  expect printed_lines() == [
+    "Dated: the outermost measured ring grew in 1487.",
+    "The old module agrees.",
+    "",
+    "Timber: 84 rings. Reference: 1370 to 1487.",
+    "",
+    "       year  overlap     r     t  rank t",
+    "best   1487       84  0.71  9.18   11.34",
+    "rival  1435       66  0.33  2.87    1.92",
+    "rival  1453       84  0.23  2.19    1.70",
+    "rival  1473       84  0.23  2.18    0.41",
+    "rival  1429       60  0.23  1.85    1.35",
   ]
 }
