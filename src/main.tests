@@ -145,3 +145,20 @@ test "blank lines around the widths or in the reference, an inner 0 and # lines 
     "rival  1429       60  0.23  1.85    1.35",
   ]
 }
+
+fn beam_in_hundredths() -> List<Text> {
+  beam = lines_of(sample_beam)
+  beam[..1] + beam[1..].map(width => "{width.replace(".", "").trim_prefix("0")}")
+}
+
+test "the sample beam is refused if it ends with padding or Tucson's end mark" {
+  (beam, number) = each(
+    (lines_of(sample_beam) + ["0", "0.00 # padding", "# end"], 87),
+    (beam_in_hundredths() + ["999"], 86),
+  )
+  expect run_on(beam, lines_of(sample_reference)) == 2 and Stdout.out.is_empty()
+  expect Log.lines == [
+    "ringdate: beam.txt: line {number}: the last width can't be 0 or 999. "
+      + "Remove the padding or the end mark, or write 999.0 for a ring that really is so wide",
+  ]
+}
