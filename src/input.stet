@@ -22,6 +22,13 @@ pub fn parse_timber(text: Str) -> List<Width> {
 
   claim if succeeds { has_no_gap(numbered_lines(text)) }
 
+  // The ring that gets the date is neither padding nor an end mark.
+  claim if succeeds { result.last() is some(width) and width > 0.0 }
+  claim if succeeds {
+    numbered_lines(text).last_where(line => line.width() is not none) is some(line)
+      and line.words() != ["999"]
+  }
+
   lines = numbered_lines(text)
   outermost = lines.find_last_where(line => line.width() is not none)
   var widths = List<Width>()

@@ -124,6 +124,30 @@ test "of a blank line among the widths and another bad line, the earlier is name
   expect parse_timber("1\nwide\n\n2\n") fails BadInput.bad_line(2, :not_a_width)
 }
 
+// Each way to write a whole number.
+fn each_spelling(number: Int) -> Text {
+  signs: List<Str> = if number == 0 { ["", "+", "-"] } else { ["", "+"] }
+  "{each(signs)}{each("", "0")}{number}{each("", ".", ".0", ".00", "e0")}"
+}
+
+test "a last width is refused just if it's 0 or a bare 999, whatever follows it" {
+  number = each(0, 1, 99, 999, 9990)
+  word = each_spelling(number)
+  timber = "# beam\n1.5\n {word}{each("", "\t\r\n", "#end", " # 7\n\n# end\n \n")}"
+  if number == 0 or word == "999" {
+    expect parse_timber(timber) fails BadInput.bad_line(3, _)
+  } else {
+    expect parse_timber(timber) == [1.5, F64(number)]
+  }
+}
+
+test "a 0 or a 999 is a ring anywhere else, and at a reference's end" {
+  number = each(0, 999)
+  word = each_spelling(number)
+  expect parse_timber("{word}\n{word}\n1.5") == [F64(number), F64(number), 1.5]
+  expect parse_reference("1200 1.5\n1201 {word}").widths == [1.5, F64(number)]
+}
+
 test "a reference may have blank lines anywhere" {
   expect parse_reference("\n1200 1\n\n \t\n1201 2\n\n").widths == [1.0, 2.0]
 }
