@@ -1,8 +1,6 @@
 # Notes
 
 ## Open questions
-- **Should a last width of 999, or of 0, be refused?** Each counts as a ring, since either could be
-  one. If it's the Tucson format's end mark, or padding, the date is a year late for each.
 - **Should a date come with a warning when the timber runs past the reference's end?** It has none,
   though a miscount in those rings can never be seen.
 
@@ -17,7 +15,7 @@
    why. When one year clearly wins, I get it.
 5. No date rests on a series from the old detrending that wasn't checked against my ring widths.
 6. In a timber's file that's accepted, each line from the first width to the last is one ring or a
-   plain comment.
+   plain comment, and the last ring isn't a 0 or a bare 999.
 
 ## Other rules
 - The command runs the old dating before it gives a date, and leaves the timber undated if they differ.
@@ -38,5 +36,6 @@
 - Files are UTF-8. A file with no widths, or a year that doesn't fit in 32 bits, is bad input.
 - White space means spaces and tabs. A line with only a no-break space, or the like, is bad input
   wherever it is.
-- If a file has several bad lines, the first is named.
+- If a file has several bad lines, the first is named. The last width is only judged if there are none.
+- A width that's too small for a 64-bit float, such as 1e-999, counts as 0.
 - A line, and so a comment, ends at LF, CR LF, a lone CR or any other of Unicode's line ends.

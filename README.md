@@ -32,6 +32,9 @@ With samples/stranger.txt, a beam from another forest, it says `Undated: the evi
 - A blank line between a timber's first and last widths is refused, since an empty cell looks the
   same. Write 0 for an absent ring, or `#` to group rings. Other blank lines are ignored, as are all
   those in a reference.
+- A timber's last width is refused if it's 0, however that's written, or exactly `999`, since padding
+  or the Tucson format's end mark would make the date late. Remove it, or write `999.0` for a ring
+  that really is so wide. Anywhere else, and in a reference, 0 and 999 are rings.
 
 A ring that left no line in the file can't be noticed in reading it. Only the miscount check below
 can find that, and it often doesn't.

@@ -8,10 +8,13 @@ pub type Problem =
   | not_a_width
   | unclear_comment
   | blank_among_widths
+  | padding_or_end_mark
   | not_a_year_and_width
   | out_of_sequence(year: Int, expected: Int)
 
 pub type BadInput = no_rings | bad_line(number: Int, problem: Problem)
+
+const tucson_end_mark = "999"
 
 // One width on each line, from the innermost ring to the outermost.
 pub fn parse_timber(text: Str) -> List<Width> {
@@ -54,7 +57,11 @@ pub fn parse_timber(text: Str) -> List<Width> {
     }
   }
 
-  if widths.is_empty() { fail BadInput.no_rings }
+  last_line = lines[outermost else fail BadInput.no_rings]
+  if widths.last() == 0.0 or last_line.words() == [tucson_end_mark] {
+    fail last_line.error(:padding_or_end_mark)
+  }
+
   widths
 }
 
@@ -152,6 +159,11 @@ pub BadInput is Shown {
       :bad_line(number, :blank_among_widths) => {
         advice: LogLine = "Write 0 for an absent ring, or # to group rings"
         "line {number}: a blank line among the widths may be a lost ring. {advice}"
+      }
+      :bad_line(number, :padding_or_end_mark) => {
+        advice: LogLine =
+          "Remove the padding or the end mark, or write 999.0 for a ring that really is so wide"
+        "line {number}: the last width can't be 0 or 999. {advice}"
       }
       :bad_line(number, :not_a_year_and_width) =>
         "line {number}: expected a year and then a width, of 0 or more"

@@ -8,7 +8,13 @@ test "a timber's line has to be one width" {
 
 test "widths read back as they were written" (first: Width, rest: List<Width>) {
   widths = [first] + rest
-  expect parse_timber(widths.map(width => "{width}").join("\n")) == widths
+  timber = widths.map(width => "{width}").join("\n")
+  if widths.last() == 0.0 or widths.last() == 999.0 {
+    expect parse_timber(timber) fails BadInput.bad_line(widths.size, :padding_or_end_mark)
+    expect parse_timber("{timber}\n1.5") == widths + [1.5]
+  } else {
+    expect parse_timber(timber) == widths
+  }
 }
 
 test "a comment ends at a carriage return, as in a file from an old Mac" {
@@ -50,7 +56,7 @@ test "every ring is read, however the lines end" (first: Entry, rest: List<Entry
   }
 
   widths = entries.map(entry => entry.width)
-  expect parse_timber(timber) == widths
+  expect parse_timber("{timber}1.5") == widths + [1.5]  // A drawn width may be unfit to come last.
   expect parse_reference(reference) == Reference { first_year: 0, widths }
 }
 
@@ -135,7 +141,7 @@ test "a last width is refused just if it's 0 or a bare 999, whatever follows it"
   word = each_spelling(number)
   timber = "# beam\n1.5\n {word}{each("", "\t\r\n", "#end", " # 7\n\n# end\n \n")}"
   if number == 0 or word == "999" {
-    expect parse_timber(timber) fails BadInput.bad_line(3, _)
+    expect parse_timber(timber) fails BadInput.bad_line(3, :padding_or_end_mark)
   } else {
     expect parse_timber(timber) == [1.5, F64(number)]
   }

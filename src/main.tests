@@ -162,3 +162,20 @@ test "the sample beam is refused if it ends with padding or Tucson's end mark" {
       + "Remove the padding or the end mark, or write 999.0 for a ring that really is so wide",
   ]
 }
+
+test "a last width of 999.0 is a ring" {
+  expect run_on(beam_in_hundredths() + ["999.0"], lines_of(sample_reference)) == 0
+  expect printed_lines() == [
+    "Dated: the outermost measured ring grew in 1488.",
+    "The old module agrees.",
+    "",
+    "Timber: 85 rings. Reference: 1370 to 1529.",
+    "",
+    "       year  overlap     r     t  rank t",
+    "best   1488       85  0.58  6.55   10.64",
+    "rival  1459       85  0.31  3.01    1.42",
+    "rival  1444       75  0.31  2.83    2.02",
+    "rival  1421       52  0.35  2.64    1.61",
+    "rival  1450       81  0.24  2.23    2.06",
+  ]
+}
