@@ -179,3 +179,15 @@ test "a last width of 999.0 is a ring" {
     "rival  1450       81  0.24  2.23    2.06",
   ]
 }
+
+test "a date that may hide a miscount past the reference's end says so" {
+  var beam = lines_of(sample_beam)
+  beam.remove(74)
+  expect run_on(beam, reference_until(1465)) == 0
+  expect printed_lines()[..4] == [
+    "Dated: the outermost measured ring grew in 1486.",
+    "The old module agrees.",
+    "Unchecked for a miscount: 21 rings past the reference's end.",
+    "",
+  ]
+}
