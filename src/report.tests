@@ -1,3 +1,4 @@
+import ./series { Width }
 import ./slips { Slip }
 
 const best = Match { year: 1450, overlap: 60, r: 0.8, t: 10.15, rank_t: 4.5 }
@@ -37,4 +38,45 @@ test "the best match is shown beside its rivals" {
     "best   1450       60  0.80  10.15    4.50",
     "rival   -12      140  0.55   7.73    7.00",
   ]
+}
+
+// The report on a timber of 2,000 rings, against a reference of 100 years.
+fn report_lines(outcome: Outcome, last_year: Int) -> List<Text> {
+  timber = Series.detrend(List<Width>.filled(2000, 1.0))
+  series = Series.detrend(List<Width>.filled(100, 1.0))
+  reference = Chronology { first_year: i32(last_year - 99), series }
+  report(timber, reference, Finding { outcome, ranked: [best] }).lines().map(line => "{line}")
+}
+
+test "a date says how many rings lie past the reference's end, just when some do" (
+  last_year: i16,
+  past: i8,
+) {
+  // In each case, most of the timber lies before the reference's start.
+  lines = report_lines(:dated(Match { ..best, year: Int(last_year) + past }), last_year)
+  rings = if past == 1 { "1 ring" } else { "{past} rings" }
+  expect lines[1] == "The old module agrees."
+  if past > 0 {
+    expect lines[2..4] == ["Unchecked for a miscount: {rings} past the reference's end.", ""]
+  } else {
+    expect lines[2] == "" and not lines.any(line => line.contains("Unchecked"))
+  }
+}
+
+test "that count is written as the timber's own is" {
+  lines = report_lines(:dated(best), best.year - 1200)
+  expect lines[2] == "Unchecked for a miscount: 1,200 rings past the reference's end."
+  expect lines[4].starts_with("Timber: 2,000 rings.")
+}
+
+test "an undated timber has no such line, though its best match runs past the end" {
+  outcome = each<Outcome>(
+    :undated(:nothing_scored),
+    :undated(:weak(best)),
+    :undated(:near_tie(best, rival)),
+    :undated(:longer_rival(best, rival)),
+    :slipped(best, Slip { rings: 25, year: 1451 }),
+    :disputed(best, 1449),
+  )
+  expect not report_lines(outcome, 1440).any(line => line.contains("Unchecked"))
 }
