@@ -1,8 +1,7 @@
 # Notes
 
 ## Open questions
-- **Should a date come with a warning when the timber runs past the reference's end?** It has none,
-  though a miscount in those rings can never be seen.
+None.
 
 ## Rules that must always hold
 1. A timber is never given a year other than the one that the old module gives it. So a date that
@@ -16,6 +15,7 @@
 5. No date rests on a series from the old detrending that wasn't checked against my ring widths.
 6. In a timber's file that's accepted, each line from the first width to the last is one ring or a
    plain comment, and the last ring isn't a 0 or a bare 999.
+7. A date says how many rings lie past the reference's end exactly when some do.
 
 ## Other rules
 - The command runs the old dating before it gives a date, and leaves the timber undated if they differ.

@@ -77,7 +77,13 @@ the tree's own noise counts for about as much as the weather (a noise of 0.2 in 
 | 11 | 288 | 229 | 59 |
 
 A miscount of more than 10 rings isn't looked for: with 20 lost 100 from the end of 320, half of 300
-timbers got a wrong date. One in rings that lie past the end of the reference can't be seen.
+timbers got a wrong date. One in rings that lie past the end of the reference can't be seen, so a date
+that's later than the reference's last year has this line after "The old module agrees.":
+
+    Unchecked for a miscount: 22 rings past the reference's end.
+
+The exit code is still 0. There's no such line for an undated timber, or for rings before the
+reference's start, where a miscount can't move the date.
 
 The check also withholds a few sound dates: 8 in 65,536 timbers with half the table's noise, 9 in
 3,000 with that noise, and 30 in 3,000 with half as much again. A longer rival that was convincing by

@@ -191,3 +191,58 @@ test "a date that may hide a miscount past the reference's end says so" {
     "",
   ]
 }
+
+test "the sample beam keeps its date and scores when 22 rings lie past the reference's end" {
+  expect run_on(lines_of(sample_beam), reference_until(1465)) == 0
+  expect printed_lines() == [
+    "Dated: the outermost measured ring grew in 1487.",
+    "The old module agrees.",
+    "Unchecked for a miscount: 22 rings past the reference's end.",
+    "",
+    "Timber: 84 rings. Reference: 1370 to 1465.",
+    "",
+    "       year  overlap     r      t  rank t",
+    "best   1487       62  0.89  15.59   12.07",
+    "rival  1435       66  0.26   2.21    1.18",
+    "rival  1440       71  0.24   2.10    2.07",
+    "rival  1449       80  0.21   1.98    1.43",
+    "rival  1467       82  0.20   1.87    1.48",
+  ]
+}
+
+test "a single ring past the reference's end is reported too" {
+  expect run_on(lines_of(sample_beam), reference_until(1486)) == 0
+  expect printed_lines() == [
+    "Dated: the outermost measured ring grew in 1487.",
+    "The old module agrees.",
+    "Unchecked for a miscount: 1 ring past the reference's end.",
+    "",
+    "Timber: 84 rings. Reference: 1370 to 1486.",
+    "",
+    "       year  overlap     r      t  rank t",
+    "best   1487       83  0.85  15.04   14.85",
+    "rival  1435       66  0.26   2.21    1.20",
+    "rival  1440       71  0.24   2.10    2.11",
+    "rival  1449       80  0.21   1.98    1.42",
+    "rival  1506       64  0.22   1.82    1.35",
+  ]
+}
+
+test "an undated beam's report says nothing of rings past the reference's end" {
+  var beam = lines_of(sample_beam)
+  beam.remove(56)
+  expect run_on(beam, reference_until(1480)) == 1
+  expect printed_lines() == [
+    "Undated: the evidence is weak.",
+    "The best match has t = 4.05 and rank t = 4.35. A date needs 6.00 and 5.00.",
+    "",
+    "Timber: 83 rings. Reference: 1370 to 1480.",
+    "",
+    "       year  overlap     r     t  rank t",
+    "best   1486       77  0.42  4.05    4.35",
+    "rival  1487       76  0.39  3.64    4.44",
+    "rival  1453       83  0.27  2.57    2.74",
+    "rival  1447       78  0.25  2.33    2.27",
+    "rival  1448       79  0.23  2.13    1.93",
+  ]
+}

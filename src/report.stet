@@ -12,8 +12,13 @@ pub fn report(timber: Series, reference: Chronology, finding: Finding) -> Text {
   claim before table_of(shown) { shown == finding.ranked[..min(5, finding.ranked.size)] }
   claim if not finding.ranked.is_empty() { table_of called }
 
-  var text = "{conclusion(finding.outcome)}\n\n"
-  text.add("Timber: {timber.size().with_noun("ring", "rings")}. ")
+  var text = "{conclusion(finding.outcome)}\n"
+  if finding.outcome is :dated(best) and best.year > reference.last_year() {
+    unchecked = best.year - reference.last_year()
+    text.add("Unchecked for a miscount: {ring_count(unchecked)} past the reference's end.\n")
+  }
+
+  text.add("\nTimber: {ring_count(timber.size())}. ")
   text.add("Reference: {reference.first_year} to {reference.last_year()}.\n")
   if not finding.ranked.is_empty() {
     text.add("\n{table_of(finding.ranked.first_items(1 + rivals_shown))}")
@@ -21,6 +26,8 @@ pub fn report(timber: Series, reference: Chronology, finding: Finding) -> Text {
 
   text
 }
+
+fn ring_count(rings: Int) -> Text { rings.with_noun("ring", "rings") }
 
 fn conclusion(outcome: Outcome) -> Text {
   match outcome {

@@ -20,3 +20,4 @@ grep -qF 'Dated: the outermost measured ring grew in -1000.' out || { cat out; e
 awk '$1 <= -1100' reference > shorter
 "$PROGRAM" timber shorter > out
 grep -qF 'Dated: the outermost measured ring grew in -1000.' out || { cat out; exit 1; }
+grep -qF "Unchecked for a miscount: 100 rings past the reference's end." out || { cat out; exit 1; }
