@@ -108,15 +108,25 @@ chance withheld another 9 of the 65,536.
 The code and its claims share the formula that turns *r* into *t*, and the rounding to two places, so
 those are only tested. No proof says that a year which meets the rules is the true one.
 
+**Proved** of a timber's file that's accepted:
+- Its rings are the lines that hold a width, in order. Every other line between the first and the
+  last of them is a comment whose `#` stands alone.
+- The last ring isn't a 0 or a bare 999.
+
+These claims share with the code how a file is split into lines and how a width is read from one, so
+those are only tested. So is that a good file is accepted, and which line a refusal names.
+
 **Checked on every run,** with a proof that the check can't be skipped:
 - The old detrending returned one index for each ring, which is the exact index rounded to the
   nearest whole number. The formula for the exact index is only tested, against whole-number
   arithmetic, and so is that a right series is accepted.
 - The old module, given the same widths and years, agrees with any date that's reported.
 
-**Only tested:** the Rust module, which of several slipped stretches is named, reading the files,
-wording the report and the exit codes. The tests compare every score, and the miscount check, with a
-plain version that shares no code with them. They hold the example above to its whole output, and the
-table of miscounts to its counts. They run old and new on hundreds of made-up timbers whose years are
-known, and the built program on 5,000 rings against 14,000 years, which takes under a second. The
-other rates above were measured once, and no test repeats them.
+**Only tested:** the Rust module, which of several slipped stretches is named, reading the reference,
+wording the report (with its count of unchecked rings) and the exit codes.
+
+The tests compare every score, and the miscount check, with a plain version that shares no code with
+them. They hold the example above to its whole output, and the table of miscounts to its counts. They
+run old and new on hundreds of made-up timbers whose years are known, and the built program on 5,000
+rings against 14,000 years, which takes under a second. The other rates above were measured once, and
+no test repeats them.
