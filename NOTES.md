@@ -5,17 +5,23 @@ None.
 
 ## Rules that must always hold
 1. A timber is never given a year other than the one that the old module gives it. So a date that
-   the lab published may be withheld, but is never changed.
+   the lab published may be withheld, but is never changed. A timber that's dated among others has
+   the year that the old module gives it alone.
 2. The year is that of the outermost measured ring, never one off, even where the timber runs past
    an end of the reference. The limit is a timber that was miscounted: up to ten rings together are
    looked for, and README.md gives the rates of those that get through.
 3. A handsome correlation over a short overlap never beats a convincing long match.
 4. When the evidence is weak, or two years are nearly tied, the timber is left undated and I'm told
-   why. When one year clearly wins, I get it.
+   why. When one year clearly wins, I get it. Only a member of a dated group is judged otherwise: it's
+   undated if its own best match isn't the group's year for it, however strong that match is, and if
+   it is, weak evidence and near ties don't count against it. Every other check still does.
 5. No date rests on a series from the old detrending that wasn't checked against my ring widths.
 6. In a timber's file that's accepted, each line from the first width to the last is one ring or a
    plain comment, and the last ring isn't a 0 or a bare 999.
 7. A date says how many rings lie past the reference's end exactly when some do.
+8. In a dated group, any two dated members are exactly as many years apart as their last rings are in
+   the mean.
+9. The order in which I name the timbers never changes a report.
 
 ## Other rules
 - The command runs the old dating before it gives a date, and leaves the timber undated if they differ.
@@ -39,3 +45,11 @@ None.
 - If a file has several bad lines, the first is named. The last width is only judged if there are none.
 - A width that's too small for a 64-bit float, such as 1e-999, counts as 0.
 - A line, and so a comment, ends at LF, CR LF, a lone CR or any other of Unicode's line ends.
+- A member's "own best match" is the first row of the table that it would get alone. A member with no
+  such row is undated because there's too little to compare, even in a dated group.
+- A member whose best match is weak or nearly tied is still undated by a longer convincing rival, a
+  miscount or the old module, though alone it would only be told of the weakness or the tie.
+- A timber's name is given twice only if it's spelled the same. `a.txt` and `./a.txt` are two timbers.
+- A repeated name is refused before any file is read. Then the timbers are read in byte order of their
+  names, and the reference last, and the first bad file is named.
+- An impossible series for a group's mean exits with 4, and names the group's first timber.
