@@ -1,5 +1,5 @@
 // Dates a timber, and checks the answer against the old module.
-import ./judging { Doubt, is_ranked, judge, ranking }
+import ./judging { Doubt, is_ranked, judge, judge_member, ranking }
 import ./legacy { Legacy }
 import ./series { Series }
 import ./sliding { Chronology, Match, can_be_scored, slide }
@@ -58,6 +58,35 @@ pub fn date(timber: Series, reference: Chronology) -> Finding {
   }
 
   Finding { outcome, ranked: ranking(matches) }
+}
+
+// Dates a member of a dated group, which gives it `group_year`.
+pub fn date_member(timber: Series, reference: Chronology, group_year: Int) -> Outcome {
+  // The only year that's given is the group's, and only if the timber passes its own checks there.
+  claim if result is :dated(best) {
+    best.year == group_year
+      and judge_member(slide(timber, reference), group_year) == :dated(best)
+      and not has_slip(timber, reference, best.year)
+      and old_year returned some(best.year)
+  }
+
+  // It's only held back for a reason that's true.
+  claim if result is :undated(doubt) {
+    judge_member(slide(timber, reference), group_year) == :undated(doubt)
+  }
+
+  claim if result is :slipped(best, slip) {
+    best.year == group_year and is_slip(timber, reference, best.year, slip.year, slip.rings)
+  }
+
+  claim if result is :disputed(best, year) {
+    best.year == group_year and old_year returned year and year != best.year
+  }
+
+  match judge_member(slide(timber, reference), group_year) {
+    :undated(doubt) => :undated(doubt)
+    :dated(best) => confirm(timber, reference, best)
+  }
 }
 
 fn confirm(timber: Series, reference: Chronology, best: Match) -> Outcome {

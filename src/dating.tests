@@ -185,3 +185,31 @@ test "no date is given if the old module is one year off, or has none" {
   outcome = outcome_of(timber_widths(1, 1450, 100), reference_widths(1))
   expect outcome is :disputed(best, other) and best.year == 1450 and other == year
 }
+
+fn member_outcome(timber: [Width], group_year: Int) -> Outcome {
+  date_member(Series.detrend(timber), chronology(reference_widths(1)), group_year)
+}
+
+test "a timber that's too weak alone gets its group's year, if that's its own best match" {
+  timber = timber_widths(1, 1450, 100, noise: 0.35)
+  expect outcome_of(timber, reference_widths(1)) is :undated(:weak(_))
+  expect member_outcome(timber, 1450) is :dated(Match { year: 1450, .. })
+  expect member_outcome(timber, 1451)
+    is :undated(:differs_from_group(Match { year: 1450, .. }, 1451))
+}
+
+test "a member that's too weak alone is still checked for a miscount" {
+  widths = timber_widths(2, 1450, 90, noise: 0.15)
+  timber = widths[..55] + widths[56..]
+  reference = reference_widths(2)
+  expect outcome_of(timber, reference) is :undated(:weak(Match { year: 1449, .. }))
+  expect date_member(Series.detrend(timber), chronology(reference), 1449)
+    is :slipped(_, Slip { year: 1450, .. })
+}
+
+test "a member isn't dated if the old module is one year off, or has none" {
+  year = each<Int?>(1449, 1451, none)
+  Legacy.date.answer_next(year.map(given => OldDate { year: given, t: 9.0 }))
+  outcome = member_outcome(timber_widths(1, 1450, 100, noise: 0.35), 1450)
+  expect outcome is :disputed(best, other) and best.year == 1450 and other == year
+}

@@ -18,6 +18,7 @@ pub type Doubt =
   | weak(best: Match)
   | near_tie(best: Match, rival: Match)
   | longer_rival(best: Match, rival: Match)
+  | differs_from_group(best: Match, group_year: Int)
 
 fn is_convincing(found: Match) -> Bool {
   found.overlap >= min_overlap and found.t >= min_t and found.rank_t >= min_rank_t
@@ -78,6 +79,7 @@ pub fn judge(matches: [Match]) -> Verdict {
       and matches.has(rival)
       and convinces(rival)
       and rival.overlap * 10 > best.overlap * 11
+    :undated(:differs_from_group(_, _)) => false
   }
 
   // Whatever the verdict, the match that it calls the best has the highest t-value.
@@ -93,6 +95,42 @@ pub fn judge(matches: [Match]) -> Verdict {
     return :undated(:near_tie(best, rival))
   }
 
+  unless_longer_rival(best, ranked)
+}
+
+// Judges a member of a dated group, which gives it `group_year`. The group makes up for weak
+// evidence and settles a near tie, but only for the member's own best match.
+pub fn judge_member(matches: [Match], group_year: Int) -> Verdict {
+  // The verdict is about the match that would head the member's own table.
+  claim if result is :dated(best)
+      | :undated(:differs_from_group(best, _) | :longer_rival(best, _)) {
+    ranking(matches).first() == best
+      and matches.has(best)
+      and every other in matches { other.t <= best.t }
+  }
+
+  // That match gives the date if it's the group's year and no longer one convinces, and not
+  // otherwise.
+  claim match result {
+    :dated(best) => best.year == group_year and every other in matches {
+      if convinces(other) { other.overlap * 10 <= best.overlap * 11 }
+    }
+    :undated(:nothing_scored) => matches.is_empty()
+    :undated(:differs_from_group(best, year)) => year == group_year and best.year != group_year
+    :undated(:longer_rival(best, rival)) => best.year == group_year
+      and matches.has(rival)
+      and convinces(rival)
+      and rival.overlap * 10 > best.overlap * 11
+    :undated(:weak(_) | :near_tie(_, _)) => false
+  }
+
+  ranked = ranking(matches)
+  best = ranked.first() else return :undated(:nothing_scored)
+  if best.year != group_year { return :undated(:differs_from_group(best, group_year)) }
+  unless_longer_rival(best, ranked)
+}
+
+fn unless_longer_rival(best: Match, ranked: [Match]) -> Verdict {
   if ranked.first_where(other => is_longer_and_convincing(best, other)) is some(rival) {
     return :undated(:longer_rival(best, rival))
   }

@@ -51,3 +51,26 @@ test "of equal scores, the earlier year is listed first" {
   matches = [match_of(1300, 2.0), match_of(1301, -4.0), match_of(1302, 3.0), match_of(1303, 2.0)]
   expect ranking(matches).map(found => found.year) == [1302, 1300, 1303, 1301]
 }
+
+expect judge_member([], 1450) == :undated(:nothing_scored)
+
+test "weak evidence and near ties don't count against a member of a dated group" {
+  (t, rival_t) = each<(Score, Score)>((2.0, 1.0), (2.0, 1.99), (9.0, 8.99), (9.0, 9.0))
+  best = match_of(1450, t)
+  expect judge_member([best, match_of(1500, rival_t)], 1450) == :dated(best)
+}
+
+test "a member whose own best match is another year is undated, however strong that is" {
+  own = match_of(1402, each<Score>(3.0, 3.01, 999.0))
+  expect judge_member([own, match_of(1466, 3.0)], 1466) == :undated(:differs_from_group(own, 1466))
+}
+
+test "a longer convincing rival counts against a member, even one that's weak or nearly tied" {
+  long = match_of(1450, 7.0)
+  handsome = each(match_of(1640, 40.0, overlap: 60), match_of(1640, 7.5, overlap: 60), Match {
+    ..match_of(1640, 40.0, overlap: 60),
+    rank_t: 1.0,
+  })
+
+  expect judge_member([long, handsome], 1640) == :undated(:longer_rival(handsome, long))
+}

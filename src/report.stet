@@ -55,6 +55,8 @@ fn reason(doubt: Doubt) -> Text {
     :longer_rival(best, rival) => "a longer match is convincing too.\n"
       + "{best.year} scores highest over {best.overlap} rings, "
       + "but {rival.year} has t = {rival.t} over {rival.overlap}."
+    :differs_from_group(best, group_year) =>
+      "the group gives {group_year}, but its own best match is {best.year}."
   }
 }
 

@@ -21,6 +21,8 @@ test "each reason for leaving a timber undated is stated with its figures" {
     Undated: a longer match is convincing too.
     1450 scores highest over 60 rings, but -12 has t = 7.73 over 140.
     """
+  expect conclusion(:undated(:differs_from_group(best, 1466)))
+    == "Undated: the group gives 1466, but its own best match is 1450."
   expect conclusion(:slipped(best, Slip { rings: 25, year: 1451 })) == """
     Undated: a ring may have been missed or counted twice.
     The best match is 1450, but the last 25 rings compared fit 1451 better.
