@@ -1,0 +1,53 @@
+// Lines a building's timbers up with each other, and averages those that match.
+import ./series { BadSeries, Series, Width }
+import ./sliding { Match, Score }
+
+pub data Timber { name: Text, series: Series }
+
+pub data Member {
+  timber: Timber,
+  last_ring: Int,     // counted from the mean's innermost ring, which is 1
+  joined_at: Score?,  // its t-value against the mean, or none if it started the group
+}
+
+pub fn Member.first_ring(self) -> Int { @last_ring - @timber.series.size() + 1 }
+
+// The members are in the order that they joined.
+pub data Group { members: List<Member>, mean: Series }
+
+// The old module gave an impossible series for the mean of the group that this timber started.
+pub data BadMean { first_timber: Text, problem: BadSeries }
+
+fn Group.new(take timber: Timber) -> Group {
+  mean = timber.series
+  Group { members: [Member { timber, last_ring: mean.size(), joined_at: none }], mean }
+}
+
+// The year of `found` is the ring of the mean where the timber ends.
+fn Group.join(edit self, take timber: Timber, found: Match) {
+  added_inside = max(timber.series.size() - found.year, 0)
+  @members.push(Member { timber, last_ring: found.year, joined_at: found.t })
+  for edit member in @members { member.last_ring += added_inside }
+  @mean = Series.detrend(mean_widths(@members)) catch problem {
+    fail BadMean { first_timber: @members[0].timber.name, problem }
+  }
+}
+
+// Each member overlaps one that joined before it, so no ring of the mean is without an index.
+fn mean_widths(members: [Member]) -> List<Width> {
+  rings = members.map(member => member.last_ring).max() else panic("a group has a member")
+  List.filled_by(rings, at => {
+    indices =
+      members.filter_map(member => member.timber.series.indices.get(at + 1 - member.first_ring()))
+    Width(F64(rounded_average(indices)))
+  })
+}
+
+fn rounded_average(indices: [Int]) -> Int {
+  require not indices.is_empty()
+
+  // It's the nearest whole number, and a half goes up.
+  claim (2 * result - 1) * indices.size <= 2 * indices.sum() < (2 * result + 1) * indices.size
+
+  (2 * indices.sum() + indices.size).floor_div(2 * indices.size)
+}

@@ -1,0 +1,56 @@
+import ./legacy { Legacy }
+
+test rounded_average {
+  [997]              => 997
+  [1000, 1001]       => 1001
+  [1001, 1002]       => 1002
+  [0, 0, 1]          => 0
+  [0, 1, 1]          => 1
+  [5000, 5000, 5000] => 5000
+}
+
+fn timber_of(name: Str, widths: [Width]) -> Timber {
+  Timber { name, series: Series.detrend(widths) }
+}
+
+fn ending_at(ring: Int) -> Match {
+  Match { year: ring, overlap: 50, r: 0.7, t: 7.5, rank_t: 7.0 }
+}
+
+fn spans(group: Group) -> List<(Int, Int)> {
+  group.members.map(member => (member.first_ring(), member.last_ring))
+}
+
+test "the mean of one timber is its widths" {
+  group = Group.new(timber_of("post", [1.5, 0.25, 3.0]))
+  expect group.mean.widths == [1.5, 0.25, 3.0] and spans(group) == [(1, 3)]
+}
+
+test "the mean of several averages the indices that each year has, and is detrended again" {
+  // Any three rings share one window, so these have the indices 500, 1000, 1500 and 333, 333, 2333.
+  var group = Group.new(timber_of("post", [1.0, 2.0, 3.0]))
+  group.join(timber_of("sill", [10.0, 10.0, 70.0]), ending_at(4))
+  expect group.mean.widths == [500.0, 667.0, 917.0, 2333.0]
+  expect group.mean.indices == [720, 604, 830, 1787]
+
+  // Each member counts once. Averaging with the earlier mean would make the second ring 834.
+  group.join(timber_of("stud", [1.0, 1.0, 1.0]), ending_at(4))
+  expect group.mean.widths == [500.0, 778.0, 944.0, 1667.0]
+}
+
+test "rings are counted anew when a timber reaches further in than the mean" {
+  var group = Group.new(timber_of("post", [1.0, 2.0, 3.0]))
+  group.join(timber_of("sill", [1.0, 1.0, 1.0]), ending_at(1))
+  expect spans(group) == [(3, 5), (1, 3)]
+  expect group.mean.widths == [1000.0, 1000.0, 750.0, 1000.0, 1500.0]
+}
+
+test "the old detrending of a mean is checked too" {
+  var group = Group.new(timber_of("post", [1.0, 1.0]))
+  sill = timber_of("sill", [1.0, 1.0])
+  Legacy.detrend.answer_next([1000, 1001])
+  expect group.join(sill, ending_at(2)) fails BadMean {
+    first_timber: "post",
+    problem: :wrong_index(2, 1001),
+  }
+}
