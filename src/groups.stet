@@ -1,6 +1,7 @@
 // Lines a building's timbers up with each other, and averages those that match.
+import ./dating { date }
 import ./series { BadSeries, Series, Width }
-import ./sliding { Match, Score }
+import ./sliding { Chronology, Match, Score }
 
 pub data Timber { name: Text, series: Series }
 
@@ -12,11 +13,52 @@ pub data Member {
 
 pub fn Member.first_ring(self) -> Int { @last_ring - @timber.series.size() + 1 }
 
-// The members are in the order that they joined.
-pub data Group { members: List<Member>, mean: Series }
+pub data Group {
+  members: List<Member>,  // in the order that they joined
+  mean: Series,
+  kept_out: List<Text> = [],  // the timbers whose last try at this group failed for a miscount
+}
 
 // The old module gave an impossible series for the mean of the group that this timber started.
 pub data BadMean { first_timber: Text, problem: BadSeries }
+
+// Of equal lengths or scores, the timber that's first in `timbers` wins.
+pub fn form_groups(take timbers: List<Timber>) -> List<Group> {
+  var remaining = timbers, groups = List<Group>()
+  while remaining.find_max_by(timber => timber.series.size()) is some(longest) {
+    var group = Group.new(remaining.remove(longest))
+    group.grow(edit remaining)
+    groups.push(group)
+  }
+
+  groups
+}
+
+// Moves timbers into the group, the best first, until none of the rest can be dated against its
+// mean.
+fn Group.grow(edit self, edit remaining: List<Timber>) {
+  loop {
+    // With this first year, a date is the ring of the mean where a timber ends.
+    mean = Chronology { first_year: 1, series: @mean }
+    var winner: (Int, Match)? = none, miscounted = List<Text>()
+    for at, timber in remaining {
+      match date(timber.series, mean).outcome {
+        :dated(found) => if not (winner is some((_, best)) and best.t >= found.t) {
+          winner = (at, found)
+        }
+        :slipped(_, _) => miscounted.push(timber.name)
+        :undated(_) | :disputed(_, _) => {}
+      }
+    }
+
+    (at, found) = winner else {
+      @kept_out = miscounted
+      return
+    }
+
+    @join(remaining.remove(at), found)
+  }
+}
 
 fn Group.new(take timber: Timber) -> Group {
   mean = timber.series

@@ -1,4 +1,5 @@
-import ./legacy { Legacy }
+import ./legacy { Legacy, OldDate }
+import ./made_up { stand_widths }
 
 test rounded_average {
   [997]              => 997
@@ -53,4 +54,60 @@ test "the old detrending of a mean is checked too" {
     first_timber: "post",
     problem: :wrong_index(2, 1001),
   }
+}
+
+fn names(groups: [Group]) -> List<Text> {
+  groups.map(group => group.members.map(member => member.timber.name).join(" "))
+}
+
+test "the longest timber starts each group, and the best match joins first" {
+  groups = form_groups([
+    timber_of("a", stand_widths(1, 1, 1450, 90, noise: 0.25)),
+    timber_of("b", stand_widths(2, 2, 1450, 80)),
+    timber_of("c", stand_widths(1, 3, 1460, 90)),
+    timber_of("d", stand_widths(1, 4, 1455, 100)),
+    timber_of("e", stand_widths(2, 5, 1440, 110)),
+    timber_of("f", stand_widths(1, 6, 1450, 49)),
+  ])
+  expect names(groups) == ["e b", "d c a", "f"]
+  expect spans(groups[0]) == [(1, 110), (41, 120)]
+  expect spans(groups[1]) == [(1, 100), (16, 105), (6, 95)]
+}
+
+test "equal lengths and equal scores go to the first timber" {
+  twin = stand_widths(1, 1, 1450, 100)
+  groups = form_groups([
+    timber_of("a", stand_widths(1, 2, 1450, 100)),
+    timber_of("b", twin),
+    timber_of("c", twin),
+  ])
+  expect names(groups) == ["a b c"]
+}
+
+test "a timber that misses the first member joins once another bridges the gap" {
+  groups = form_groups([
+    timber_of("a", stand_widths(1, 1, 1400, 120)),
+    timber_of("b", stand_widths(1, 2, 1300, 80)),
+    timber_of("c", stand_widths(1, 3, 1350, 119)),
+  ])
+  expect names(groups) == ["a c b"] and spans(groups[0]) == [(61, 180), (12, 130), (1, 80)]
+}
+
+test "a miscounted timber is kept out, and isn't held against a later group" {
+  widths = stand_widths(1, 2, 1450, 140)
+  groups = form_groups([
+    timber_of("a", stand_widths(1, 1, 1450, 150)),
+    timber_of("b", widths[..110] + widths[111..]),
+  ])
+  expect names(groups) == ["a", "b"] and groups.map(group => group.kept_out) == [["b"], []]
+}
+
+test "a timber doesn't join where the old module disagrees" {
+  timbers: List<Timber> = [
+    timber_of("a", stand_widths(1, 1, 1450, 100)),
+    timber_of("b", stand_widths(1, 2, 1450, 90)),
+  ]
+  Legacy.date.answer_next(OldDate { year: 99, t: 9.0 })
+  groups = form_groups(timbers)
+  expect names(groups) == ["a", "b"] and groups[0].kept_out.is_empty()
 }

@@ -35,6 +35,26 @@ pub fn timber_widths(forest: Int, last_year: Int, rings: Size, noise: F64 = 0.1)
   widths
 }
 
+// One of a building's timbers, which all come from one stand of the forest. They share ups and
+// downs that the reference lacks, so they match each other better than they match it.
+pub fn stand_widths(
+  forest: Int,
+  tree: Int,
+  last_year: Int,
+  rings: Size,
+  noise: F64 = 0.1,
+) -> List<Width> {
+  var rng = random.stream(-1 - forest, -1 - tree), widths = List<Width>()
+  for age in 0..rings {
+    year = last_year - (rings - 1 - age)
+    trend = 1.0 + 3.0 * (F64(-age) / 40.0).exp()
+    local = 0.25 * weather(forest + 1_000_000, year)
+    widths.push((trend * (growth(forest, year) + local + noise * rng.normal()).exp()).round_to(2))
+  }
+
+  widths
+}
+
 pub fn chronology(widths: [Width]) -> Chronology {
   Chronology { first_year: reference_first_year, series: Series.detrend(widths) }
 }
