@@ -1,0 +1,75 @@
+import ./groups { Timber, form_groups }
+import ./legacy { Legacy }
+import ./made_up { chronology, reference_first_year, reference_widths, stand_widths }
+import ./series { Series }
+import ./sliding { Match }
+
+// Six timbers of 60 to 129 rings, which end from 1450 to 1475. Each is named for its true year.
+fn building(forest: Int) -> List<Timber> {
+  List.filled_by(6, tree => {
+    year = 1450 + 5 * tree
+    widths = stand_widths(forest, tree, year, 60 + (forest * 13 + tree * 29) % 70, noise: 0.2)
+    Timber { name: "{year}", series: Series.detrend(widths) }
+  })
+}
+
+fn findings(timbers: [Timber], reference: Chronology) -> List<GroupFinding> {
+  form_groups(timbers).map(group => date_group(group, reference))
+}
+
+test "a dated group gives true years to timbers that are too weak alone" {
+  reference = chronology(reference_widths(2))
+  [finding] = findings(building(2), reference) else panic("these timbers make one group")
+  expect finding.mean.outcome is :dated(best) and best.year == 1475
+  for answer in finding.answers {
+    name = answer.member.timber.name
+    if name == "1475" {  // By chance, this one fits 1459 better.
+      expect answer.outcome is :undated(:differs_from_group(Match { year: 1459, .. }, 1475))
+    } else {
+      expect answer.outcome is :dated(own) and "{own.year}" == name
+    }
+  }
+
+  expect building(2).count(timber => date(timber.series, reference).outcome is :dated(_)) == 1
+}
+
+test "dated members have the old module's years, which are as far apart as in the mean" {
+  var dated = 0, in_undated_groups = 0
+  for forest in 0..40 {
+    // One timber has lost a ring.
+    var timbers = building(forest)
+    widths = timbers[0].series.widths
+    timbers[0].series = Series.detrend(widths[..forest + 15] + widths[forest + 16..])
+    reference = chronology(reference_widths(forest))
+    for finding in findings(timbers, reference) {
+      for answer in finding.answers {
+        timber = answer.member.timber.series
+        :dated(mean) = finding.mean.outcome else {
+          expect answer.outcome == date(timber, reference).outcome
+          in_undated_groups += 1
+          continue
+        }
+
+        :dated(best) = answer.outcome else continue
+        old_date = Legacy.date(timber.widths, reference.series.widths, reference_first_year)
+        expect old_date?.year == best.year
+        expect mean.year - best.year == finding.group.mean.size() - answer.member.last_ring
+        dated += 1
+      }
+    }
+  }
+
+  expect dated >= 100 and in_undated_groups >= 20
+}
+
+test "a member that lies wholly past the reference is undated, though its group is dated" {
+  timbers = [(1599, 300), (1650, 150), (1660, 60)].map(((year, rings)) => Timber {
+    name: "{year}",
+    series: Series.detrend(stand_widths(1, year, year, rings)),
+  })
+
+  [finding] = findings(timbers, chronology(reference_widths(1))) else panic("they make one group")
+  expect finding.mean.outcome is :dated(best) and best.year == 1660
+  expect finding.answers[2].outcome is :undated(:differs_from_group(_, 1660))
+  expect not finding.dates_every_member()
+}
