@@ -39,7 +39,7 @@ pub fn form_groups(take timbers: List<Timber>) -> List<Group> {
 fn Group.grow(edit self, edit remaining: List<Timber>) {
   loop {
     // With this first year, a date is the ring of the mean where a timber ends.
-    mean = Chronology { first_year: 1, series: @mean }
+    mean = Chronology { first_year: 1, series: copy @mean }
     var winner: (Int, Match)? = none, miscounted = List<Text>()
     for at, timber in remaining {
       match date(timber.series, mean).outcome {

@@ -1,5 +1,6 @@
 // Words a finding for the dater.
 import unicode
+import ./building { Answer, GroupFinding }
 import ./dating { Finding, Outcome }
 import ./judging { Doubt, min_rank_t, min_t, near_tie_percent }
 import ./series { Series }
@@ -13,9 +14,8 @@ pub fn report(timber: Series, reference: Chronology, finding: Finding) -> Text {
   claim if not finding.ranked.is_empty() { table_of called }
 
   var text = "{conclusion(finding.outcome)}\n"
-  if finding.outcome is :dated(best) and best.year > reference.last_year() {
-    unchecked = best.year - reference.last_year()
-    text.add("Unchecked for a miscount: {ring_count(unchecked)} past the reference's end.\n")
+  if finding.outcome is :dated(best) and unchecked(best.year, reference) is some(warning) {
+    text.add("{warning}\n")
   }
 
   text.add("\nTimber: {ring_count(timber.size())}. ")
@@ -25,6 +25,40 @@ pub fn report(timber: Series, reference: Chronology, finding: Finding) -> Text {
   }
 
   text
+}
+
+// Each group has a block, with a blank line between blocks.
+pub fn building_report(findings: [GroupFinding], reference: Chronology) -> Text {
+  var text = ""
+  for at, finding in findings {
+    if at > 0 { text.add("\n") }
+    text.add("Group {at + 1}\n{report(finding.group.mean, reference, finding.mean)}\n")
+    for answer in finding.answers { text.add("{member_line(answer, reference)}\n") }
+    for name in finding.group.kept_out {
+      text.add("{name} is kept out: it or the group may be miscounted.\n")
+    }
+  }
+
+  text
+}
+
+fn member_line(answer: Answer, reference: Chronology) -> Text {
+  member = answer.member
+  var line = "{member.timber.name}: rings {member.first_ring()} to {member.last_ring}"
+  if member.joined_at is some(t) { line.add(", joined at t = {t}") }
+  if answer.outcome is :dated(best) {
+    line.add(". Dated {best.year}.")
+    if unchecked(best.year, reference) is some(warning) { line.add(" {warning}") }
+  } else {
+    line.add(". {conclusion(answer.outcome).lines()[0]}")
+  }
+
+  line
+}
+
+fn unchecked(year: Int, reference: Chronology) -> Text? {
+  if year <= reference.last_year() { return none }
+  "Unchecked for a miscount: {ring_count(year - reference.last_year())} past the reference's end."
 }
 
 fn ring_count(rings: Int) -> Text { rings.with_noun("ring", "rings") }

@@ -1,3 +1,4 @@
+import ./groups { Group, Member, Timber }
 import ./series { Width }
 import ./slips { Slip }
 
@@ -81,4 +82,70 @@ test "an undated timber has no such line, though its best match runs past the en
     :disputed(best, 1449),
   )
   expect not report_lines(outcome, 1440).any(line => line.contains("Unchecked"))
+}
+
+fn flat(rings: Size) -> Series { Series.detrend(List<Width>.filled(rings, 1.0)) }
+
+fn reference_until(last_year: Int) -> Chronology {
+  Chronology { first_year: i32(last_year - 99), series: flat(100) }
+}
+
+// A timber of 2,000 rings.
+fn sill() -> Member {
+  Member {
+    timber: Timber { name: "old sill", series: flat(2000) },
+    last_ring: 3200,
+    joined_at: 8.3,
+  }
+}
+
+test "an undated member has the first line of its reason, and no count of unchecked rings" {
+  (outcome, why) = each<(Outcome, Text)>(
+    (:undated(:nothing_scored), "there's too little to compare"),
+    (:undated(:weak(best)), "the evidence is weak"),
+    (:undated(:near_tie(best, rival)), "1450 and -12 are nearly tied"),
+    (:undated(:longer_rival(best, rival)), "a longer match is convincing too"),
+    (:undated(:differs_from_group(best, 7)), "the group gives 7, but its own best match is 1450"),
+    (
+      :slipped(best, Slip { rings: 25, year: 1451 }),
+      "a ring may have been missed or counted twice",
+    ),
+    (:disputed(best, 1449), "the old module disagrees"),
+  )
+  expect member_line(Answer { member: sill(), outcome }, reference_until(1440))
+    == "old sill: rings 1201 to 3200, joined at t = 8.30. Undated: {why}."
+}
+
+test "a member's date counts its own rings past the reference's end, just when there are some" {
+  (last_year, ending) = each(
+    (1451, ""),
+    (1450, ""),
+    (1449, " Unchecked for a miscount: 1 ring past the reference's end."),
+    (250, " Unchecked for a miscount: 1,200 rings past the reference's end."),
+  )
+  member = Member { ..sill(), joined_at: none }
+  expect member_line(Answer { member, outcome: :dated(best) }, reference_until(last_year))
+    == "old sill: rings 1201 to 3200. Dated 1450.{ending}"
+}
+
+test "a block has the mean's report, the members and those kept out, and a blank line follows it" {
+  outcome = Outcome.undated(:nothing_scored)
+  finding = GroupFinding {
+    group: Group { members: [sill()], mean: flat(3200), kept_out: ["a", "b"] },
+    mean: Finding { outcome, ranked: [] },
+    answers: [Answer { member: sill(), outcome }],
+  }
+
+  block = """
+    Undated: there's too little to compare.
+    A date needs an overlap of 50 rings, over which both detrended series vary.
+
+    Timber: 3,200 rings. Reference: 1341 to 1440.
+
+    old sill: rings 1201 to 3200, joined at t = 8.30. Undated: there's too little to compare.
+    a is kept out: it or the group may be miscounted.
+    b is kept out: it or the group may be miscounted.
+    """
+  expect building_report([finding, finding], reference_until(1440))
+    == "Group 1\n{block}\n\nGroup 2\n{block}\n"
 }
