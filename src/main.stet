@@ -1,19 +1,25 @@
-// ringdate TIMBER REFERENCE
+// ringdate TIMBER... REFERENCE
 import cli
 import io
+import system
+import ./building { date_group }
 import ./dating
+import ./groups { Timber, form_groups }
 import ./input
-import ./report { report }
+import ./report { building_report, report }
 import ./series { Series, Width }
 import ./sliding { Chronology }
 
-// Dates a timber's outermost measured ring against a reference chronology.
+// Dates a timber's outermost measured ring against a reference chronology. Several timbers from one
+// building are lined up with each other, and dated together.
 data Options {
-  timber: cli.File,     // one ring width on each line, innermost first
-  reference: cli.File,  // a year and a width on each line, for consecutive years
+  timbers: TimberFiles,  // one ring width on each line, innermost first
+  reference: cli.File,   // a year and a width on each line, for consecutive years
 }
 
-Options is cli.Cli { timber as "TIMBER", reference as "REFERENCE" }
+type TimberFiles = List<cli.File> where it.size > 0
+
+Options is cli.Cli { timbers as "TIMBER", reference as "REFERENCE" }
 
 table Status  | exit_code: u8 {
   dated       | 0
@@ -34,21 +40,62 @@ fn detrend(file: cli.File, widths: [Width]) -> Series {
   Series.detrend(widths) catch e { fail Failure { status: :bad_series, message: "{file}: {e}" } }
 }
 
+// Everything else sees the timbers in this order, so the order on the command line can't matter.
+fn in_name_order(files: [cli.File]) -> List<cli.File> {
+  sorted = files.sorted_by(file => system.raw_name_bytes(file.text()))
+  for at in 1..sorted.size {
+    if sorted[at].text() == sorted[at - 1].text() {
+      fail Failure { status: :bad_input, message: "{sorted[at]}: this timber is named twice" }
+    }
+  }
+
+  sorted
+}
+
 fn run(options: Options) -> Status {
-  timber_widths = read_file(options.timber, input.parse_timber)
+  files = in_name_order(options.timbers)
+  widths = files.map(file => read_file(file, input.parse_timber))
   listed = read_file(options.reference, input.parse_reference)
-  timber = detrend(options.timber, timber_widths)
+  timbers = List.filled_by(files.size, at => Timber {
+    name: files[at].text(),
+    series: detrend(files[at], widths[at]),
+  })
+
   reference = Chronology {
     first_year: listed.first_year,
     series: detrend(options.reference, listed.widths),
   }
 
-  finding = dating.date(timber, reference)
-  io.write_stdout(report(timber, reference, finding)) catch e {
+  (text, status) = if timbers is [timber] {
+    date_alone(timber.series, reference)
+  } else {
+    date_together(timbers, reference)
+  }
+
+  // A name that isn't UTF-8 is printed as it was given too.
+  io.write_stdout(system.raw_name_bytes(text)) catch e {
     fail Failure { status: :output_lost, message: "the output is incomplete: {e}" }
   }
 
-  if finding.outcome is :dated(_) { :dated } else { :undated }
+  status
+}
+
+fn date_alone(timber: Series, reference: Chronology) -> (Text, Status) {
+  finding = dating.date(timber, reference)
+  (report(timber, reference, finding), if finding.outcome is :dated(_) { :dated } else { :undated })
+}
+
+fn date_together(take timbers: List<Timber>, reference: Chronology) -> (Text, Status) {
+  formed = form_groups(timbers) catch e {
+    fail Failure {
+      status: :bad_series,
+      message: "the mean of {e.first_timber}'s group: {e.problem}",
+    }
+  }
+
+  findings = formed.map(group => date_group(group, reference))
+  is_all_dated = findings.all(finding => finding.dates_every_member())
+  (building_report(findings, reference), if is_all_dated { :dated } else { :undated })
 }
 
 fn main() -> u8 {

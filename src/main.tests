@@ -246,3 +246,70 @@ test "an undated beam's report says nothing of rings past the reference's end" {
     "rival  1448       79  0.23  2.13    1.93",
   ]
 }
+
+// Runs the command, and returns its exit code and just what that run printed.
+fn run_with(arguments: [Text]) -> (u8, Text) {
+  Env.arguments = arguments
+  already = Stdout.out.size
+  exit_code = main()
+  (exit_code, system.decode_file_name(Stdout.out[already..]))
+}
+
+test "the order in which the timbers are named never changes the report" {
+  // The lengths of beam, twin and stranger tie, and so do the scores of part and its copy.
+  Fs.files["twin"] = Fs.files["beam"]
+  Fs.files["part"] = timber_file(timber_widths(1, 1440, 70))
+  Fs.files["part's copy"] = Fs.files["part"]
+  var left: List<Text> = ["beam", "part", "part's copy", "stranger", "twin"]
+  var shuffled = List<Text>()
+  expected = run_with(left + ["reference"])
+  while not left.is_empty() { shuffled.push(left.remove(each(0..left.size))) }
+  expect run_with(shuffled + ["reference"]) == expected
+}
+
+test "a tie goes to the first name in byte order, and names are printed as they were given" {
+  // The byte 0x80 isn't UTF-8, and the text that stands for it sorts after é.
+  (first, second) = each<(Text, Text)>(
+    ("Zed", "axe"),
+    ("10", "9"),
+    ("./b", "a"),
+    ("a", "a b"),
+    (system.decode_file_name([0x80]), "é"),
+  )
+  for name in [first, second] { Fs.files[name.trim_prefix("./")] = Fs.files["beam"] }
+  (exit_code, text) = run_with([second, first, "reference"])
+  expect exit_code == 0
+    and text.lines().last_items(2) == [
+      "{first}: rings 1 to 100. Dated 1450.",
+      "{second}: rings 1 to 100, joined at t = 999.00. Dated 1450.",
+    ]
+}
+
+test "one undated timber among others exits with 1" {
+  (exit_code, text) = run_with(["peg", "beam", "reference"])
+  expect exit_code == 1 and text.contains("\nbeam: rings 1 to 100. Dated 1450.\n\nGroup 2\n")
+  expect text.ends_with("\npeg: rings 1 to 1. Undated: there's too little to compare.\n")
+}
+
+test "a bad file among several, or a name that's given twice, exits with 2" {
+  (arguments, message) = each<(List<Text>, Text)>(
+    (["beam", "lost", "reference"], `"lost": no such file or folder`),
+    (["beam", "stranger", "lost"], `"lost": no such file or folder`),
+    (["sheet", "latin1", "reference"], `"latin1": it isn't UTF-8 text`),
+    (["latin1", "sheet", "reference"], `"latin1": it isn't UTF-8 text`),
+    (["beam", "reference", "reference"], "reference: line 1: expected one width, of 0 or more"),
+    (["beam", "beam", "reference"], "beam: this timber is named twice"),
+    (["peg", "beam", "peg", "reference"], "peg: this timber is named twice"),
+  )
+  expect run_with(arguments) == (2, "") and Log.lines == ["ringdate: {message}"]
+}
+
+test "a bad series for a group's mean exits with 4" {
+  Fs.files["twin"] = Fs.files["beam"]
+  beam = Legacy.detrend(timber_widths(1, 1450, 100))
+  reference = Legacy.detrend(reference_widths(1))
+  for indices in [beam, beam, reference, beam[..96].list()] { Legacy.detrend.answer_next(indices) }
+  expect run_with(["twin", "beam", "reference"]) == (4, "")
+  expect Log.lines
+    == ["ringdate: the mean of beam's group: the old detrending gave 96 indices for 100 rings"]
+}
