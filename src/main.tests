@@ -1,4 +1,5 @@
 import system { FakeDisk, FakeEnv, FakeLog, FakeStdout }
+import ./examples
 import ./legacy { Legacy, OldDate }
 import ./made_up { chronology, reference_first_year, reference_widths, timber_widths }
 import ./sliding { slide }
@@ -312,4 +313,35 @@ test "a bad series for a group's mean exits with 4" {
   expect run_with(["twin", "beam", "reference"]) == (4, "")
   expect Log.lines
     == ["ringdate: the mean of beam's group: the old detrending gave 96 indices for 100 rings"]
+}
+
+// Writes the example's files, and returns their names.
+fn write_files(example: examples.Example) -> List<Text> {
+  for (name, contents) in example.files { Fs.files[name] = copy contents.bytes }
+  example.files.map(((name, _)) => name)
+}
+
+test "each of the owner's example buildings gets its whole report" {
+  example = each(
+    examples.barn(),
+    examples.with_reused_timber(),
+    examples.with_weak_mean(),
+    examples.with_one_kept_out(),
+    examples.past_the_reference(),
+    examples.with_miscounted_member(),
+  )
+  expect run_with(write_files(example)) == (example.exit_code, "{example.report}\n")
+}
+
+test "the barn is refused if its post ends with Tucson's end mark" {
+  names = write_files(examples.barn())
+  Fs.files["post.txt"].extend("999\n")
+  expect run_with(names) == (2, "")
+  expect Log.lines[0].starts_with("ringdate: post.txt: line 81: the last width can't be 0 or 999.")
+}
+
+test "the barn is refused if its brace is named twice" {
+  _ = write_files(examples.barn())
+  expect run_with(["tie.txt", "brace.txt", "post.txt", "brace.txt", "oak.txt"]) == (2, "")
+  expect Log.lines == ["ringdate: brace.txt: this timber is named twice"]
 }
