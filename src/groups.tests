@@ -1,5 +1,7 @@
+import random
 import ./legacy { Legacy, OldDate }
 import ./made_up { stand_widths }
+import ./plain
 
 test rounded_average {
   [997]              => 997
@@ -110,4 +112,86 @@ test "a timber doesn't join where the old module disagrees" {
   Legacy.date.answer_next(OldDate { year: 99, t: 9.0 })
   groups = form_groups(timbers)
   expect names(groups) == ["a", "b"] and groups[0].kept_out.is_empty()
+}
+
+// README.md's rules for groups, written plainly. The first member's last ring is in year 0, and
+// nothing is ever renumbered. It shares only the rules for a date with the program.
+data PlainMember { timber: Timber, last_year: Int, joined_at: Score? }
+
+fn plain_mean(members: [PlainMember]) -> Chronology {
+  var by_year = Map<Int, List<F64>>()
+  for member in members {
+    for ring in plain.rings_ending(member.last_year, plain.floats(member.timber.series.indices)) {
+      by_year.get_or_insert(ring.year, []).push(ring.value)
+    }
+  }
+
+  years = by_year.keys().sorted()
+  widths = if members is [only] {
+    only.timber.series.widths
+  } else {
+    years.map(year => Width((by_year[year].sum() / F64(by_year[year].size) + 0.5).floor()))
+  }
+
+  Chronology { first_year: i32(years[0]), series: Series.detrend(widths) }
+}
+
+// Also counts the timbers that were taken for miscounted at one try, but not at their last.
+fn plain_groups(timbers: [Timber], edit cleared: Int) -> List<Group> {
+  var placed = Set<Text>(), groups = List<Group>()
+  for first in timbers.sorted_by(timber => (-timber.series.size(), timber.name[..])) {
+    if placed.has(first.name) { continue }
+    var members: List<PlainMember> = [PlainMember { timber: first, last_year: 0, joined_at: none }]
+    var is_miscounted = Map<Text, Bool>()
+    loop {
+      placed.add(members[members.size - 1].timber.name)
+      var passed = List<PlainMember>()
+      for timber in timbers.filter(timber => not placed.has(timber.name)) {
+        outcome = date(timber.series, plain_mean(members)).outcome
+        if is_miscounted.get(timber.name) == true and outcome is not :slipped(_, _) { cleared += 1 }
+        is_miscounted[timber.name] = outcome is :slipped(_, _)
+        if outcome is :dated(best) {
+          passed.push(PlainMember { timber, last_year: best.year, joined_at: best.t })
+        }
+      }
+
+      passed.sort_by(member => (-(member.joined_at else 0.0).units, copy member.timber.name))
+      members.push(passed.first() else break)
+    }
+
+    mean = plain_mean(members)
+    groups.push(Group {
+      members: members.map(member => Member {
+        timber: member.timber,
+        last_ring: member.last_year - mean.first_year + 1,
+        joined_at: member.joined_at,
+      }),
+      mean: mean.series,
+      kept_out: is_miscounted.keys().filter(name => is_miscounted[name]).sorted(),
+    })
+  }
+
+  groups
+}
+
+test "the groups are the plain version's, in buildings with strangers and miscounts" {
+  set_time_limit(120s)
+  var joined = 0, kept_out = 0, cleared = 0
+  for forest in 0..60 {
+    var rng = random.new(forest), timbers = List<Timber>()
+    for tree in 0..7 {
+      origin = if rng.below(5) == 0 { forest + 1000 } else { forest }
+      var widths =
+        stand_widths(origin, tree, 1420 + rng.below(60), 50 + 20 * rng.below(5), noise: 0.2)
+      if rng.below(3) == 0 { widths.remove(widths.size - 10 - rng.below(25)) }
+      timbers.push(timber_of("{tree}", widths))
+    }
+
+    groups = form_groups(timbers)
+    expect groups == plain_groups(timbers, edit cleared)
+    joined += timbers.size - groups.size
+    kept_out += groups.sum(group => group.kept_out.size)
+  }
+
+  expect joined >= 100 and kept_out >= 10 and cleared >= 3
 }
