@@ -40,7 +40,8 @@ A ring that left no line in the file can't be noticed in reading it. Only the mi
 can find that, and it often doesn't.
 
 The exit code is 0 for a date, 1 for an undated timber, 2 for bad input, 3 if the output was lost,
-and 4 if the old detrending returned an impossible series.
+and 4 if the old detrending returned an impossible series. Several timbers give 0 only if every one
+is dated, and a timber's name given twice is bad input.
 
 ## The statistic and the thresholds
 Each width is divided by the mean of the five rings around it, which removes the tree's age trend.
@@ -88,6 +89,73 @@ reference's start, where a miscount can't move the date.
 The check also withholds a few sound dates: 8 in 65,536 timbers with half the table's noise, 9 in
 3,000 with that noise, and 30 in 3,000 with half as much again. A longer rival that was convincing by
 chance withheld another 9 of the 65,536.
+
+## Dating a building's timbers together
+Name two or more timbers, in any order, and then the reference. Each of these is too weak alone:
+
+    $ out/ringdate samples/barn/tie.txt samples/barn/post.txt samples/barn/brace.txt samples/barn/oak.txt
+    Group 1
+    Dated: the outermost measured ring grew in 1487.
+    The old module agrees.
+
+    Timber: 107 rings. Reference: 1340 to 1520.
+
+           year  overlap     r     t  rank t
+    best   1487      107  0.56  7.10    5.81
+    rival  1448      107  0.30  3.32    2.67
+    rival  1394       55  0.37  2.94    2.33
+    rival  1524      103  0.26  2.70    2.43
+    rival  1468      107  0.24  2.60    2.00
+
+    samples/barn/post.txt: rings 11 to 90. Dated 1470.
+    samples/barn/brace.txt: rings 1 to 72, joined at t = 9.80. Dated 1452.
+    samples/barn/tie.txt: rings 28 to 107, joined at t = 9.01. Dated 1487.
+
+**Groups.** The longest timber that isn't in a group starts one. Each remaining timber is tried
+against the group's mean as if that were a reference, by all the rules above. Of those that pass, the
+one with the highest *t*, as printed, joins. The mean is made anew, and this repeats until none passes.
+Equal lengths or scores go to the first name in byte order.
+
+**The mean** of one timber is its widths. That of several runs from their innermost ring to their
+outermost, and members' rings are counted from its start. Each year has the average of the members'
+detrended indices, in thousandths, rounded to a whole number with halves going up. Those values are
+treated as widths, so they're detrended again.
+
+**Dates.** Each finished mean is dated like any timber. If it's undated, each member gets the answer
+that it would get alone. If it's dated, that gives each member a year:
+- A member whose own best match with the reference is another year is undated, however strong that
+  match is: `Undated: the group gives 1466, but its own best match is 1402.`
+- Any other member is judged as it would be alone, except that weak evidence and near ties don't count
+  against it. Too short an overlap, a longer rival, a miscount and the old module still do.
+
+A member that's dated past the reference's end has the "Unchecked" sentence, with its own count. The
+block ends with a line for each timber whose last try at the group failed for a miscount. That changes
+no date:
+
+    collar.txt is kept out: it or the group may be miscounted.
+
+**More timbers get their true years, and more miscounted ones get wrong years.** Each case below is
+200 made-up buildings of six timbers, of 70 to 149 rings, against a 400-year reference. A building's
+trees share ups and downs that the reference lacks, and each has noise of its own (src/rates.tests).
+The timbers that aren't counted as right or wrong were left undated.
+
+| Building | Timbers | Right alone | Wrong alone | Right together | Wrong together |
+|-|-|-:|-:|-:|-:|
+| All sound | all 1,200 | 645 | 0 | 1,075 | 0 |
+| All from another forest | all 1,200 | 0 | 0 | 0 | 0 |
+| One missed a ring, 10 from its end | those 200 | 0 | 53 | 0 | 124 |
+| | the other 1,000 | 537 | 0 | 887 | 0 |
+| One missed a ring, 30 from its end | those 200 | 0 | 9 | 0 | 14 |
+| | the other 1,000 | 537 | 0 | 875 | 0 |
+| One missed a ring, 60 from its end | those 200 | 2 | 1 | 22 | 1 |
+| | the other 1,000 | 537 | 0 | 878 | 0 |
+| The longest missed one, 30 from its end | those 200 | 0 | 23 | 0 | 34 |
+| | the other 1,000 | 491 | 0 | 813 | 0 |
+
+So a group is no check on a miscount near a timber's end, and often dates such a timber where weak
+evidence would have left it undated. Chance dates are too rare to show in the table. In 3,000 sound
+buildings, 2 of the 18,000 timbers got a wrong date alone, and 2 together. In 3,000 from another
+forest, 15 got a date alone and 40 together, since a chance match of a mean can date several members.
 
 ## What's proved, checked and tested
 **Proved,** from the two detrended series to the finding, for any run that doesn't panic:

@@ -23,11 +23,26 @@ expect_text() {
 expect_exit 0 "$PROGRAM" "$samples/beam.txt" "$samples/reference.txt"
 expect_text out 'Dated: the outermost measured ring grew in 1487.'
 
-# The whole output is the example in README.md: the indented lines that follow the command.
-awk 'is_example && /^[^ ]/ { exit }
-  is_example { print substr($0, 5) }
-  /^    \$ out\/ringdate / { is_example = 1 }' "$project/README.md" | sed '$d' > example
-diff example out
+# Runs the command in README.md that begins with these arguments. Its whole output has to be the
+# indented lines that follow it.
+expect_example() {
+  awk -v start="    \$ out/ringdate $1" 'is_example && /^[^ ]/ { exit }
+    is_example { print substr($0, 5) }
+    index($0, start) == 1 { is_example = 1; print substr($0, 20) > "arguments" }
+    ' "$project/README.md" | sed '$d' > example
+  # The arguments are left unquoted, so that they're split as a shell would split them.
+  expect_exit 0 "$PROGRAM" $(cat arguments)
+  diff example out
+}
+
+cp -R "$samples" samples
+expect_example samples/beam.txt
+expect_example samples/barn/
+
+for timber in tie post brace; do
+  expect_exit 1 "$PROGRAM" "samples/barn/$timber.txt" samples/barn/oak.txt
+  expect_text out 'Undated: the evidence is weak.'
+done
 
 expect_exit 1 "$PROGRAM" "$samples/stranger.txt" "$samples/reference.txt"
 expect_text out 'Undated: the evidence is weak.'
@@ -38,6 +53,8 @@ expect_text err 'expected the year 1400, but found 1401'
 
 if [ -w /dev/full ]; then
   expect_exit 3 sh -c '"$@" > /dev/full' sh "$PROGRAM" "$samples/beam.txt" "$samples/reference.txt"
+  expect_exit 3 sh -c '"$@" > /dev/full' sh "$PROGRAM" \
+    samples/barn/tie.txt samples/barn/post.txt samples/barn/oak.txt
 fi
 
 expect_exit 0 "$PROGRAM" --help
