@@ -24,8 +24,20 @@ pub data BadMean { first_timber: Text, problem: BadSeries }
 
 // Of equal lengths or scores, the timber that's first in `timbers` wins.
 pub fn form_groups(take timbers: List<Timber>) -> List<Group> {
+  // Each timber is in exactly one group, with its own name and series.
+  claim if succeeds {
+    every timber: Timber {
+      result.sum(group => group.count_of(timber)) == (old timbers).count_of(timber)
+    }
+  }
+
   var remaining = timbers, groups = List<Group>()
   while remaining.find_max_by(timber => timber.series.size()) is some(longest) {
+    invariant every timber: Timber {
+      groups.sum(group => group.count_of(timber)) + remaining.count_of(timber)
+        == (old timbers).count_of(timber)
+    }
+
     var group = Group.new(remaining.remove(longest))
     group.grow(edit remaining)
     groups.push(group)
@@ -37,7 +49,19 @@ pub fn form_groups(take timbers: List<Timber>) -> List<Group> {
 // Moves timbers into the group, the best first, until none of the rest can be dated against its
 // mean.
 fn Group.grow(edit self, edit remaining: List<Timber>) {
+  claim if succeeds {
+    every timber: Timber {
+      @count_of(timber) + remaining.count_of(timber)
+        == (old self).count_of(timber) + (old remaining).count_of(timber)
+    }
+  }
+
   loop {
+    invariant every timber: Timber {
+      @count_of(timber) + remaining.count_of(timber)
+        == (old self).count_of(timber) + (old remaining).count_of(timber)
+    }
+
     // With this first year, a date is the ring of the mean where a timber ends.
     mean = Chronology { first_year: 1, series: copy @mean }
     var winner: (Int, Match)? = none, miscounted = List<Text>()
@@ -60,6 +84,10 @@ fn Group.grow(edit self, edit remaining: List<Timber>) {
   }
 }
 
+spec fn Group.timbers(self) -> [Timber] { @members.map(member => member.timber) }
+
+spec fn Group.count_of(self, timber: Timber) -> Int { @timbers().count_of(timber) }
+
 fn Group.new(take timber: Timber) -> Group {
   mean = timber.series
   Group { members: [Member { timber, last_ring: mean.size(), joined_at: none }], mean }
@@ -67,6 +95,8 @@ fn Group.new(take timber: Timber) -> Group {
 
 // The year of `found` is the ring of the mean where the timber ends.
 fn Group.join(edit self, take timber: Timber, found: Match) {
+  claim identical(@timbers(), (old self).timbers() + [old timber])
+
   added_inside = max(timber.series.size() - found.year, 0)
   @members.push(Member { timber, last_ring: found.year, joined_at: found.t })
   for edit member in @members { member.last_ring += added_inside }

@@ -42,6 +42,14 @@ fn detrend(file: cli.File, widths: [Width]) -> Series {
 
 // Everything else sees the timbers in this order, so the order on the command line can't matter.
 fn in_name_order(files: [cli.File]) -> List<cli.File> {
+  claim if succeeds { is_permutation(result, files) }
+  claim if succeeds {
+    every at in 1..result.size {
+      system.raw_name_bytes(result[at - 1].text()) <= system.raw_name_bytes(result[at].text())
+        and result[at - 1].text() != result[at].text()
+    }
+  }
+
   sorted = files.sorted_by(file => system.raw_name_bytes(file.text()))
   for at in 1..sorted.size {
     if sorted[at].text() == sorted[at - 1].text() {
