@@ -158,7 +158,8 @@ buildings, 2 of the 18,000 timbers got a wrong date alone, and 2 together. In 3,
 forest, 15 got a date alone and 40 together, since a chance match of a mean can date several members.
 
 ## What's proved, checked and tested
-**Proved,** from the two detrended series to the finding, for any run that doesn't panic:
+**Proved** of one timber or one mean, from the two detrended series to the finding, for any run that
+doesn't panic:
 - Every year that leaves 50 shared rings, over which both series vary, is scored once. Its overlap is
   the number of shared rings, and its scores come from all of them, each set against its own year,
   counting back from the outermost ring. The *r* is Pearson's, from exact sums. The *t* comes from
@@ -176,6 +177,18 @@ forest, 15 got a date alone and 40 together, since a chance match of a mean can 
 The code and its claims share the formula that turns *r* into *t*, and the rounding to two places, so
 those are only tested. No proof says that a year which meets the rules is the true one.
 
+**Proved** of timbers that are dated together, from their detrended series to their findings:
+- Each timber is in exactly one group, and each member of a group gets one answer.
+- In a dated group, any two dated members are as many years apart as the last rings listed for them.
+- A member of a dated group is dated just if its own best match is the group's year for it, no longer
+  rival is convincing, no outer stretch fits a year nearby better, and the old module agrees.
+- A member of an undated group gets the answer that it gets alone.
+
+Which timbers join, where and in what order, and which are kept out, is only tested. So is the mean,
+apart from its rounding. Both are compared with a plain version that shares only the detrending and
+the rules for a date. That the order of the names never changes a report rests on sorting them first.
+The sort is proved, and the whole report is tested for all 120 orders of five timbers with ties.
+
 **Proved** of a timber's file that's accepted:
 - Its rings are the lines that hold a width, in order. Every other line between the first and the
   last of them is a comment whose `#` stands alone.
@@ -188,13 +201,15 @@ those are only tested. So is that a good file is accepted, and which line a refu
 - The old detrending returned one index for each ring, which is the exact index rounded to the
   nearest whole number. The formula for the exact index is only tested, against whole-number
   arithmetic, and so is that a right series is accepted.
-- The old module, given the same widths and years, agrees with any date that's reported.
+- The old module, given the same widths and years, agrees with any date that's reported. For a member
+  of a group, it's given that timber's own widths, as it would be alone.
 
 **Only tested:** the Rust module, which of several slipped stretches is named, reading the reference,
 wording the report (with its count of unchecked rings) and the exit codes.
 
 The tests compare every score, and the miscount check, with a plain version that shares no code with
-them. They hold the example above to its whole output, and the table of miscounts to its counts. They
-run old and new on hundreds of made-up timbers whose years are known, and the built program on 5,000
-rings against 14,000 years, which takes under a second. The other rates above were measured once, and
-no test repeats them.
+them. They hold both examples above to their whole output, and both tables of rates to their counts.
+They run old and new on hundreds of made-up timbers whose years are known. They run the built program
+on 5,000 rings against 14,000 years, which takes under a second, and on 100 timbers of about 200 rings
+together, which takes a few seconds. The time to form groups grows with the square of the number of
+timbers. The other rates above were measured once, and no test repeats them.
