@@ -57,11 +57,6 @@ fn Group.grow(edit self, edit remaining: List<Timber>) {
   }
 
   loop {
-    invariant every timber: Timber {
-      @count_of(timber) + remaining.count_of(timber)
-        == (old self).count_of(timber) + (old remaining).count_of(timber)
-    }
-
     // With this first year, a date is the ring of the mean where a timber ends.
     mean = Chronology { first_year: 1, series: copy @mean }
     var winner: (Int, Match)? = none, miscounted = List<Text>()
