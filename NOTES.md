@@ -47,8 +47,6 @@ None.
 - A line, and so a comment, ends at LF, CR LF, a lone CR or any other of Unicode's line ends.
 - A member's "own best match" is the first row of the table that it would get alone. A member with no
   such row is undated because there's too little to compare, even in a dated group.
-- A member whose best match is weak or nearly tied is still undated by a longer convincing rival, a
-  miscount or the old module, though alone it would only be told of the weakness or the tie.
 - A timber's name is given twice only if it's spelled the same. `a.txt` and `./a.txt` are two timbers.
 - A repeated name is refused before any file is read. Then the timbers are read in byte order of their
   names, and the reference last, and the first bad file is named.
