@@ -1,20 +1,26 @@
 # Notes
 
 ## Open questions
-None.
+- Should a range overrule a year outside it that scores higher? The old module knows no range, and
+  gives that year. Rule 1 is kept, so the timber is undated because the old module disagrees. That
+  goes for a mean, and for a member whose best match in the range is its group's year.
+- Should a range overrule a convincing longer match outside it? The ticket has a clear winner judged
+  among the years in the range, but doesn't name rule 3. That rule is kept, so the timber is undated.
 
 ## Rules that must always hold
 1. A timber is never given a year other than the one that the old module gives it. So a date that
    the lab published may be withheld, but is never changed. A timber that's dated among others has
-   the year that the old module gives it alone.
+   the year that the old module gives it alone. Whatever the range, that's against the whole reference.
 2. The year is that of the outermost measured ring, never one off, even where the timber runs past
    an end of the reference. The limit is a timber that was miscounted: up to ten rings together are
-   looked for, and README.md gives the rates of those that get through.
-3. A handsome correlation over a short overlap never beats a convincing long match.
+   looked for, even across an end of the range, and README.md gives the rates of those that get through.
+3. A handsome correlation over a short overlap never beats a convincing long match, even one that's
+   outside the range.
 4. When the evidence is weak, or two years are nearly tied, the timber is left undated and I'm told
-   why. When one year clearly wins, I get it. Only a member of a dated group is judged otherwise: it's
-   undated if its own best match isn't the group's year for it, however strong that match is, and if
-   it is, weak evidence and near ties don't count against it. Every other check still does.
+   why. When one year clearly wins, I get it. All three are judged among the years in the range. Only
+   a member of a dated group is judged otherwise: it's undated if its own best match isn't the group's
+   year for it, however strong that match is, and if it is, weak evidence and near ties don't count
+   against it. Every other check still does.
 5. No date rests on a series from the old detrending that wasn't checked against my ring widths.
 6. In a timber's file that's accepted, each line from the first width to the last is one ring or a
    plain comment, and the last ring isn't a 0 or a bare 999.
@@ -22,14 +28,16 @@ None.
 8. In a dated group, any two dated members are exactly as many years apart as their last rings are in
    the mean.
 9. The order in which I name the timbers never changes a report.
+10. No timber is dated to a year outside my range.
+11. A year's overlap and scores are the same with a range as without.
 
 ## Other rules
 - The command runs the old dating before it gives a date, and leaves the timber undated if they differ.
 - A shorter overlap that outscores a convincing longer one leaves the timber undated, and both years
   are named. "Longer" is over a tenth more rings.
 - Rings are ranked within their whole series, and not within each overlap.
-- The "nearest rivals" are the four years with the next highest t-values. Of equal scores, the
-  earlier year is listed first.
+- The "nearest rivals" are the four years in the range with the next highest t-values. Of equal
+  scores, the earlier year is listed first.
 - The outermost ring may lie beyond the end of the reference, as long as 50 rings overlap it.
 - Nothing is added for missing sapwood or bark, so the year isn't necessarily that of the felling.
 - Near either end of a series, a ring is compared with the mean of the three or four rings there.
@@ -46,8 +54,12 @@ None.
 - A width that's too small for a 64-bit float, such as 1e-999, counts as 0.
 - A line, and so a comment, ends at LF, CR LF, a lone CR or any other of Unicode's line ends.
 - A member's "own best match" is the first row of the table that it would get alone. A member with no
-  such row is undated because there's too little to compare, even in a dated group.
+  such row is undated because there's too little to compare, even in a dated group, unless that puts
+  it outside the range.
 - A timber's name is given twice only if it's spelled the same. `a.txt` and `./a.txt` are two timbers.
 - A repeated name is refused before any file is read. Then the timbers are read in byte order of their
   names, and the reference last, and the first bad file is named.
 - An impossible series for a group's mean exits with 4, and names the group's first timber.
+- A range's years are printed as plain numbers, so `--from +0800` gives `Range: 800 onward.`
+- If `--from` or `--to` is given twice, the last one counts. A bad range is refused before any file is
+  read.
