@@ -1,5 +1,6 @@
 // Decides whether the matches give a date. README.md explains the thresholds.
 import ./sliding { Match, Score, is_in_year_order, min_overlap }
+import ./years { YearRange, all_years, is_within }
 
 pub const min_t: Score = 6.0
 pub const min_rank_t: Score = 5.0
@@ -37,24 +38,35 @@ pub spec fn convinces(found: Match) -> Bool {
   found.overlap >= 50 and found.t >= 6.0 and found.rank_t >= 5.0
 }
 
-pub spec fn clearly_wins(best: Match, matches: [Match]) -> Bool {
-  convinces(best) and every other in matches {
-    (other == best or (other.year != best.year and other.t.units * 4 < best.t.units * 3))
+pub spec fn clearly_wins(best: Match, matches: [Match], range: YearRange) -> Bool {
+  is_within(best.year, range) and convinces(best) and every other in matches {
+    (other == best
+        or not is_within(other.year, range)
+        or (other.year != best.year and other.t.units * 4 < best.t.units * 3))
       and not (convinces(other) and other.overlap * 10 > best.overlap * 11)
   }
 }
 
-pub fn judge(matches: [Match]) -> Verdict {
+spec fn scores_highest(best: Match, matches: [Match], range: YearRange) -> Bool {
+  is_within(best.year, range) and every other in matches {
+    if is_within(other.year, range) { other.t <= best.t }
+  }
+}
+
+// `matches` includes the years outside the range, since one of them may be a longer rival.
+pub fn judge(matches: [Match], range: YearRange = all_years) -> Verdict {
   // A match gives the date if it clearly wins, and not otherwise.
   claim if result is :dated(best) { matches.has(best) and convinces(best) }
   claim if result is :dated(best) {
     every other in matches {
-      other.year == best.year or other.t.units * 4 < best.t.units * 3
+      other.year == best.year
+        or not is_within(other.year, range)
+        or other.t.units * 4 < best.t.units * 3
     }
   }
 
   claim every found in matches {
-    if clearly_wins(found, matches) { result == :dated(found) }
+    if clearly_wins(found, matches, range) { result == :dated(found) }
   }
 
   // No date overrules a convincing match that rests on over a tenth more rings, whatever its score.
@@ -67,13 +79,13 @@ pub fn judge(matches: [Match]) -> Verdict {
   // The reason that's given is true.
   claim match result {
     :dated(_) => true
-    :undated(:nothing_scored) => matches.is_empty()
-    :undated(:weak(best)) => matches.has(best)
-      and not convinces(best)
-      and every other in matches { other.t <= best.t }
+    :undated(:nothing_scored) => every found in matches { not is_within(found.year, range) }
+    :undated(:weak(best)) =>
+      matches.has(best) and not convinces(best) and scores_highest(best, matches, range)
     :undated(:near_tie(best, rival)) => matches.has(best)
       and matches.has(rival)
       and rival.year != best.year
+      and is_within(rival.year, range)
       and rival.t.units * 4 >= best.t.units * 3
     :undated(:longer_rival(best, rival)) => matches.has(best)
       and matches.has(rival)
@@ -82,16 +94,17 @@ pub fn judge(matches: [Match]) -> Verdict {
     :undated(:differs_from_group(_, _)) => false
   }
 
-  // Whatever the verdict, the match that it calls the best has the highest t-value.
+  // Whatever the verdict, the match that it calls the best has the highest t-value in the range.
   claim if result is :dated(best)
       | :undated(:weak(best) | :near_tie(best, _) | :longer_rival(best, _)) {
-    every other in matches { other.t <= best.t }
+    scores_highest(best, matches, range)
   }
 
   ranked = ranking(matches)
-  best = ranked.first() else return :undated(:nothing_scored)
+  candidates = in_range(ranked, range)
+  best = candidates.first() else return :undated(:nothing_scored)
   if not is_convincing(best) { return :undated(:weak(best)) }
-  if ranked.first_where(other => is_nearly_tied(best, other)) is some(rival) {
+  if candidates.first_where(other => is_nearly_tied(best, other)) is some(rival) {
     return :undated(:near_tie(best, rival))
   }
 
@@ -136,6 +149,10 @@ fn unless_longer_rival(best: Match, ranked: [Match]) -> Verdict {
   }
 
   :dated(best)
+}
+
+pub fn in_range(matches: [Match], range: YearRange) -> List<Match> {
+  matches.filter(found => range.has(found.year))
 }
 
 // From the highest t-value down, and of equal scores, the earlier year first.

@@ -74,3 +74,26 @@ test "a longer convincing rival counts against a member, even one that's weak or
 
   expect judge_member([long, handsome], 1640) == :undated(:longer_rival(handsome, long))
 }
+
+const century = YearRange { from: 1400, to: 1500 }
+
+test "only a rival in the range can be nearly tied" {
+  best = match_of(1450, 8.0)
+  expect judge([match_of(1399, 7.0), best, match_of(1501, 7.0)], century) == :dated(best)
+
+  rival = match_of(each(1400, 1500), 6.0)
+  expect judge([match_of(1399, 7.0), best, rival], century) == :undated(:near_tie(best, rival))
+}
+
+test "a strong match outside the range is no evidence for a year in it" {
+  outside = match_of(each(1399, 1501), 20.0)
+  weak = match_of(1450, 5.99)
+  expect judge([outside, weak], century) == :undated(:weak(weak))
+  expect judge([outside], century) == :undated(:nothing_scored)
+}
+
+test "a range doesn't let a shorter overlap beat a convincing longer one" {
+  handsome = match_of(1450, 8.0, overlap: 60)
+  long = match_of(each(1399, 1501), each<Score>(6.0, 7.99, 20.0))
+  expect judge([handsome, long], century) == :undated(:longer_rival(handsome, long))
+}
