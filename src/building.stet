@@ -87,7 +87,7 @@ spec fn has_old_year(answer: Answer, reference: Chronology) -> Bool {
 }
 
 spec fn was_dated_alone(series: Series, reference: Chronology, outcome: Outcome) -> Bool {
-  any date(timber, against) returned finding {
+  any date(timber, against, _) returned finding {
     identical(timber, series) and identical(against, reference) and finding.outcome == outcome
   }
 }

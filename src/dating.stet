@@ -1,9 +1,10 @@
 // Dates a timber, and checks the answer against the old module.
-import ./judging { Doubt, is_ranked, judge, judge_member, ranking }
+import ./judging { Doubt, in_range, is_ranked, judge, judge_member, ranking }
 import ./legacy { Legacy }
 import ./series { Series }
 import ./sliding { Chronology, Match, can_be_scored, slide }
 import ./slips { Slip, find_slip, has_slip, is_slip }
+import ./years { YearRange, all_years, is_within }
 
 pub type Outcome =
   | dated(best: Match)
@@ -13,10 +14,12 @@ pub type Outcome =
 
 pub data Finding { outcome: Outcome, ranked: List<Match> }
 
-pub fn date(timber: Series, reference: Chronology) -> Finding {
+pub fn date(timber: Series, reference: Chronology, range: YearRange = all_years) -> Finding {
+  claim if result.outcome is :dated(best) { is_within(best.year, range) }
+
   // No year is given unless it was judged the winner, and the old module gives it too.
   claim if result.outcome is :dated(best) {
-    judge(slide(timber, reference)) == :dated(best) and old_year returned some(best.year)
+    judge(slide(timber, reference), range) == :dated(best) and old_year returned some(best.year)
   }
 
   // Nor is one given if any outer stretch fits a year nearby better.
@@ -25,16 +28,19 @@ pub fn date(timber: Series, reference: Chronology) -> Finding {
   // No year that could have been right is passed over: each was scored, and fell well short.
   claim if result.outcome is :dated(best) {
     every year: Int {
-      if year != best.year and can_be_scored(timber, reference, year) {
+      if year != best.year and is_within(year, range) and can_be_scored(timber, reference, year) {
         any rival in result.ranked { rival.year == year and rival.t.units * 4 < best.t.units * 3 }
       }
     }
   }
 
   // A winner is only held back if its outer rings have slipped, or the old module differs.
-  claim if result.outcome is :undated(doubt) { judge(slide(timber, reference)) == :undated(doubt) }
+  claim if result.outcome is :undated(doubt) {
+    judge(slide(timber, reference), range) == :undated(doubt)
+  }
+
   claim if result.outcome is :slipped(best, _) | :disputed(best, _) {
-    judge(slide(timber, reference)) == :dated(best)
+    judge(slide(timber, reference), range) == :dated(best)
   }
 
   claim if result.outcome is :slipped(best, slip) { find_slip(year: best.year) returned some(slip) }
@@ -44,20 +50,24 @@ pub fn date(timber: Series, reference: Chronology) -> Finding {
 
   claim if result.outcome is :disputed(best, year) { old_year returned year and year != best.year }
 
-  // Every position that was scored is listed, from the highest t-value down, and a date comes
-  // first.
-  claim is_permutation(result.ranked, slide(timber, reference)) and is_ranked(result.ranked)
+  // Just the positions in the range are listed, with the overlaps and scores that they have with no
+  // range. They run from the highest t-value down, and a date comes first.
+  claim is_permutation(
+    result.ranked,
+    slide(timber, reference).filter(found => is_within(found.year, range)),
+  )
+  claim is_ranked(result.ranked)
   claim if result.outcome is :dated(best) | :slipped(best, _) | :disputed(best, _) {
     result.ranked.first() == best
   }
 
   matches = slide(timber, reference)
-  outcome: Outcome = match judge(matches) {
+  outcome: Outcome = match judge(matches, range) {
     :undated(doubt) => :undated(doubt)
     :dated(best) => confirm(timber, reference, best)
   }
 
-  Finding { outcome, ranked: ranking(matches) }
+  Finding { outcome, ranked: ranking(in_range(matches, range)) }
 }
 
 // Dates a member of a dated group, which gives it `group_year`.
@@ -89,6 +99,8 @@ pub fn date_member(timber: Series, reference: Chronology, group_year: Int) -> Ou
   }
 }
 
+// These checks ignore the range. A miscount can move a match into it, and the old module's year
+// may have been published even if it's outside.
 fn confirm(timber: Series, reference: Chronology, best: Match) -> Outcome {
   if find_slip(timber, reference, best.year) is some(slip) { return :slipped(best, slip) }
   year = old_year(timber, reference)

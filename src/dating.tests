@@ -2,8 +2,8 @@ import ./legacy { OldDate }
 import ./made_up { chronology, reference_first_year, reference_widths, timber_widths }
 import ./series { Width }
 
-fn outcome_of(timber: [Width], reference: [Width]) -> Outcome {
-  date(Series.detrend(timber), chronology(reference)).outcome
+fn outcome_of(timber: [Width], reference: [Width], range: YearRange = all_years) -> Outcome {
+  date(Series.detrend(timber), chronology(reference), range).outcome
 }
 
 fn year_of(timber: [Width], reference: [Width]) -> Int? {
@@ -184,6 +184,50 @@ test "no date is given if the old module is one year off, or has none" {
   Legacy.date.answer_next(year.map(given => OldDate { year: given, t: 9.0 }))
   outcome = outcome_of(timber_widths(1, 1450, 100), reference_widths(1))
   expect outcome is :disputed(best, other) and best.year == 1450 and other == year
+}
+
+test "a range settles a near tie, but only for the year that the old module gives" {
+  half = reference_widths(1)[..200]
+  timber = timber_widths(1, 1350, 100)
+  expect outcome_of(timber, half + half, YearRange { to: 1549 }) is :dated(Match { year: 1350, .. })
+  expect outcome_of(timber, half + half, YearRange { from: 1351 })
+    is :disputed(Match { year: 1550, .. }, some(1350))
+}
+
+test "a miscount is found even if the outer rings fit a year outside the range" {
+  missed = each(-10, -1, 1, 10)
+  timber = timber_widths(1, 1450, 200)
+  range = YearRange { from: i32(1450 - missed), to: i32(1450 - missed) }
+  expect outcome_of(timber[..160 - missed] + timber[160..], reference_widths(1), range)
+    is :slipped(_, Slip { year: 1450, .. })
+}
+
+test "a short overlap isn't dated by a range that leaves out the true long match" {
+  timber = timber_widths(1, 1450, 150, noise: 0.2)
+  reference = with_copy_at_end(reference_widths(1), timber, 50)
+  expect outcome_of(timber, reference, YearRange { from: 1600 })
+    is :undated(:longer_rival(Match { year: 1699, .. }, Match { year: 1450, .. }))
+}
+
+test "a range keeps its years' scores and any date in it, and gives no year but the old module's" (
+  forest: u8,
+  start: i8,
+  length: u8,
+) {
+  (from, to) = (1400 + Int(start), 1400 + Int(start) + Int(length))
+  timber = Series.detrend(timber_widths(forest, 1450, 100, noise: 0.3))
+  reference = chronology(reference_widths(forest))
+  unlimited = date(timber, reference)
+  limited = date(timber, reference, YearRange { from: i32(from), to: i32(to) })
+  expect limited.ranked == unlimited.ranked.filter(found => from <= found.year <= to)
+  if unlimited.outcome is :dated(best) and from <= best.year <= to {
+    expect limited.outcome == unlimited.outcome
+  }
+
+  if limited.outcome is :dated(best) {
+    old_date = Legacy.date(timber.widths, reference.series.widths, reference_first_year)
+    expect from <= best.year <= to and old_date?.year == best.year
+  }
 }
 
 fn member_outcome(timber: [Width], group_year: Int) -> Outcome {

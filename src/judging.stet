@@ -100,15 +100,14 @@ pub fn judge(matches: [Match], range: YearRange = all_years) -> Verdict {
     scores_highest(best, matches, range)
   }
 
-  ranked = ranking(matches)
-  candidates = in_range(ranked, range)
-  best = candidates.first() else return :undated(:nothing_scored)
+  ranked = ranking(in_range(matches, range))
+  best = ranked.first() else return :undated(:nothing_scored)
   if not is_convincing(best) { return :undated(:weak(best)) }
-  if candidates.first_where(other => is_nearly_tied(best, other)) is some(rival) {
+  if ranked.first_where(other => is_nearly_tied(best, other)) is some(rival) {
     return :undated(:near_tie(best, rival))
   }
 
-  unless_longer_rival(best, ranked)
+  unless_longer_rival(best, matches)
 }
 
 // Judges a member of a dated group, which gives it `group_year`. The group makes up for weak
@@ -140,14 +139,12 @@ pub fn judge_member(matches: [Match], group_year: Int) -> Verdict {
   ranked = ranking(matches)
   best = ranked.first() else return :undated(:nothing_scored)
   if best.year != group_year { return :undated(:differs_from_group(best, group_year)) }
-  unless_longer_rival(best, ranked)
+  unless_longer_rival(best, matches)
 }
 
-fn unless_longer_rival(best: Match, ranked: [Match]) -> Verdict {
-  if ranked.first_where(other => is_longer_and_convincing(best, other)) is some(rival) {
-    return :undated(:longer_rival(best, rival))
-  }
-
+fn unless_longer_rival(best: Match, matches: [Match]) -> Verdict {
+  rivals = matches.filter(other => is_longer_and_convincing(best, other))
+  if ranking(rivals).first() is some(rival) { return :undated(:longer_rival(best, rival)) }
   :dated(best)
 }
 

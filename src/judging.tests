@@ -97,3 +97,12 @@ test "a range doesn't let a shorter overlap beat a convincing longer one" {
   long = match_of(each(1399, 1501), each<Score>(6.0, 7.99, 20.0))
   expect judge([handsome, long], century) == :undated(:longer_rival(handsome, long))
 }
+
+test "of several longer rivals, the highest is named, and of equal ones the earliest" {
+  handsome = match_of(1450, 40.0, overlap: 60)
+  named = match_of(1350, 8.0)
+  expect judge(
+    [match_of(1300, 7.0), named, handsome, match_of(1460, 8.0)],
+    each(century, all_years),
+  ) == :undated(:longer_rival(handsome, named))
+}
