@@ -4,16 +4,26 @@ import ./groups { Group, Member }
 import ./legacy { Legacy }
 import ./series { Series }
 import ./sliding { Chronology }
+import ./years { YearRange, all_years, is_within }
 
 pub data Answer { member: Member, outcome: Outcome }
 
 // The answers are in the order of the group's members.
 pub data GroupFinding { group: Group, mean: Finding, answers: List<Answer> }
 
-pub fn date_group(take group: Group, reference: Chronology) -> GroupFinding {
+pub fn date_group(
+  take group: Group,
+  reference: Chronology,
+  range: YearRange = all_years,
+) -> GroupFinding {
   // Each member gets one answer.
   claim identical(result.group, group) and result.answers.size == group.members.size
   claim every at, answer in result.answers { identical(answer.member, group.members[at]) }
+
+  // No member is dated outside the range, whether or not its group is dated.
+  claim every answer in result.answers {
+    if answer.outcome is :dated(best) { is_within(best.year, range) }
+  }
 
   // A member's year is the one that the old module gives its own widths against the reference.
   claim every answer in result.answers { has_old_year(answer, reference) }
@@ -30,26 +40,27 @@ pub fn date_group(take group: Group, reference: Chronology) -> GroupFinding {
   }
 
   // Only a member of a dated group is let off weak evidence and near ties.
-  claim was_dated_alone(group.mean, reference, result.mean.outcome)
+  claim was_dated_alone(group.mean, reference, range, result.mean.outcome)
   claim if result.mean.outcome is not :dated(_) {
     every answer in result.answers {
-      was_dated_alone(answer.member.timber.series, reference, answer.outcome)
+      was_dated_alone(answer.member.timber.series, reference, range, answer.outcome)
     }
   }
 
   // Those members are each judged for the year that the mean gives their last ring.
   claim if result.mean.outcome is :dated(best) {
     every answer in result.answers {
-      any date_member(timber, against, year) returned outcome {
+      any date_member(timber, against, year, within) returned outcome {
         identical(timber, answer.member.timber.series)
           and identical(against, reference)
+          and within == range
           and best.year - year == group.mean.widths.size - answer.member.last_ring
           and outcome == answer.outcome
       }
     }
   }
 
-  mean = date(group.mean, reference)
+  mean = date(group.mean, reference, range)
   var answers = List<Answer>()
   for member in group.members {
     invariant if mean.outcome is :dated(best) {
@@ -62,9 +73,9 @@ pub fn date_group(take group: Group, reference: Chronology) -> GroupFinding {
 
     outcome = if mean.outcome is :dated(best) {
       rings_beyond = group.mean.size() - member.last_ring
-      date_member(member.timber.series, reference, best.year - rings_beyond)
+      date_member(member.timber.series, reference, best.year - rings_beyond, range)
     } else {
-      date(member.timber.series, reference).outcome
+      date(member.timber.series, reference, range).outcome
     }
 
     answers.push(Answer { member, outcome })
@@ -86,9 +97,17 @@ spec fn has_old_year(answer: Answer, reference: Chronology) -> Bool {
   }
 }
 
-spec fn was_dated_alone(series: Series, reference: Chronology, outcome: Outcome) -> Bool {
-  any date(timber, against, _) returned finding {
-    identical(timber, series) and identical(against, reference) and finding.outcome == outcome
+spec fn was_dated_alone(
+  series: Series,
+  reference: Chronology,
+  range: YearRange,
+  outcome: Outcome,
+) -> Bool {
+  any date(timber, against, within) returned finding {
+    identical(timber, series)
+      and identical(against, reference)
+      and within == range
+      and finding.outcome == outcome
   }
 }
 

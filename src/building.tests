@@ -13,8 +13,12 @@ fn building(forest: Int) -> List<Timber> {
   })
 }
 
-fn findings(timbers: [Timber], reference: Chronology) -> List<GroupFinding> {
-  form_groups(timbers).map(group => date_group(group, reference))
+fn findings(
+  timbers: [Timber],
+  reference: Chronology,
+  range: YearRange = all_years,
+) -> List<GroupFinding> {
+  form_groups(timbers).map(group => date_group(group, reference, range))
 }
 
 test "a dated group gives true years to timbers that are too weak alone" {
@@ -72,4 +76,40 @@ test "a member that lies wholly past the reference is undated, though its group 
   expect finding.mean.outcome is :dated(best) and best.year == 1660
   expect finding.answers[2].outcome is :undated(:differs_from_group(_, 1660))
   expect not finding.dates_every_member()
+}
+
+test "a range applies to each member of a dated group, and never overrules the old module" {
+  range = YearRange { from: 1460, to: 1475 }
+  [finding] =
+    findings(building(2), chronology(reference_widths(2)), range) else panic("they make one group")
+  expect finding.mean.outcome is :dated(Match { year: 1475, .. }) and finding.mean.ranked.size == 16
+  for answer in finding.answers {
+    year = answer.member.timber.name.to_int() else panic("timbers are named for their years")
+    if year < 1460 {
+      expect answer.outcome == :undated(:outside_range(year))
+    } else if year == 1475 {  // The old module still sees this one's chance match.
+      expect answer.outcome is :disputed(Match { year: 1475, .. }, some(1459))
+    } else {
+      expect answer.outcome is :dated(own) and own.year == year
+    }
+  }
+}
+
+test "if the mean ends outside the range, each member gets its own answer in the range" {
+  range = YearRange { to: 1460 }
+  var dated = 0
+  for forest in 0..20 {
+    reference = chronology(reference_widths(forest))
+    for finding in findings(building(forest), reference, range) {
+      if finding.mean.outcome is :dated(_) { continue }
+      for answer in finding.answers {
+        expect answer.outcome == date(answer.member.timber.series, reference, range).outcome
+        :dated(best) = answer.outcome else continue
+        expect best.year <= 1460 and "{best.year}" == answer.member.timber.name
+        dated += 1
+      }
+    }
+  }
+
+  expect dated >= 10
 }

@@ -71,18 +71,25 @@ pub fn date(timber: Series, reference: Chronology, range: YearRange = all_years)
 }
 
 // Dates a member of a dated group, which gives it `group_year`.
-pub fn date_member(timber: Series, reference: Chronology, group_year: Int) -> Outcome {
+pub fn date_member(
+  timber: Series,
+  reference: Chronology,
+  group_year: Int,
+  range: YearRange = all_years,
+) -> Outcome {
+  claim if not is_within(group_year, range) { result == :undated(:outside_range(group_year)) }
+
   // The only year that's given is the group's, and only if the timber passes its own checks there.
   claim if result is :dated(best) {
     best.year == group_year
-      and judge_member(slide(timber, reference), group_year) == :dated(best)
+      and judge_member(slide(timber, reference), group_year, range) == :dated(best)
       and not has_slip(timber, reference, best.year)
       and old_year returned some(best.year)
   }
 
   // It's only held back for a reason that's true.
   claim if result is :undated(doubt) {
-    judge_member(slide(timber, reference), group_year) == :undated(doubt)
+    judge_member(slide(timber, reference), group_year, range) == :undated(doubt)
   }
 
   claim if result is :slipped(best, slip) {
@@ -93,7 +100,7 @@ pub fn date_member(timber: Series, reference: Chronology, group_year: Int) -> Ou
     best.year == group_year and old_year returned year and year != best.year
   }
 
-  match judge_member(slide(timber, reference), group_year) {
+  match judge_member(slide(timber, reference), group_year, range) {
     :undated(doubt) => :undated(doubt)
     :dated(best) => confirm(timber, reference, best)
   }

@@ -20,6 +20,7 @@ pub type Doubt =
   | near_tie(best: Match, rival: Match)
   | longer_rival(best: Match, rival: Match)
   | differs_from_group(best: Match, group_year: Int)
+  | outside_range(group_year: Int)
 
 fn is_convincing(found: Match) -> Bool {
   found.overlap >= min_overlap and found.t >= min_t and found.rank_t >= min_rank_t
@@ -91,7 +92,7 @@ pub fn judge(matches: [Match], range: YearRange = all_years) -> Verdict {
       and matches.has(rival)
       and convinces(rival)
       and rival.overlap * 10 > best.overlap * 11
-    :undated(:differs_from_group(_, _)) => false
+    :undated(:differs_from_group(_, _) | :outside_range(_)) => false
   }
 
   // Whatever the verdict, the match that it calls the best has the highest t-value in the range.
@@ -112,13 +113,16 @@ pub fn judge(matches: [Match], range: YearRange = all_years) -> Verdict {
 
 // Judges a member of a dated group, which gives it `group_year`. The group makes up for weak
 // evidence and settles a near tie, but only for the member's own best match.
-pub fn judge_member(matches: [Match], group_year: Int) -> Verdict {
+pub fn judge_member(matches: [Match], group_year: Int, range: YearRange = all_years) -> Verdict {
+  // A year that's outside the range comes before any other reason.
+  claim (result is :undated(:outside_range(_))) == not is_within(group_year, range)
+
   // The verdict is about the match that would head the member's own table.
   claim if result is :dated(best)
       | :undated(:differs_from_group(best, _) | :longer_rival(best, _)) {
-    ranking(matches).first() == best
+    ranking(in_range(matches, range)).first() == best
       and matches.has(best)
-      and every other in matches { other.t <= best.t }
+      and scores_highest(best, matches, range)
   }
 
   // That match gives the date if it's the group's year and no longer one convinces, and not
@@ -127,7 +131,8 @@ pub fn judge_member(matches: [Match], group_year: Int) -> Verdict {
     :dated(best) => best.year == group_year and every other in matches {
       if convinces(other) { other.overlap * 10 <= best.overlap * 11 }
     }
-    :undated(:nothing_scored) => matches.is_empty()
+    :undated(:nothing_scored) => every found in matches { not is_within(found.year, range) }
+    :undated(:outside_range(year)) => year == group_year
     :undated(:differs_from_group(best, year)) => year == group_year and best.year != group_year
     :undated(:longer_rival(best, rival)) => best.year == group_year
       and matches.has(rival)
@@ -136,7 +141,8 @@ pub fn judge_member(matches: [Match], group_year: Int) -> Verdict {
     :undated(:weak(_) | :near_tie(_, _)) => false
   }
 
-  ranked = ranking(matches)
+  if not range.has(group_year) { return :undated(:outside_range(group_year)) }
+  ranked = ranking(in_range(matches, range))
   best = ranked.first() else return :undated(:nothing_scored)
   if best.year != group_year { return :undated(:differs_from_group(best, group_year)) }
   unless_longer_rival(best, matches)

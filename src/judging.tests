@@ -106,3 +106,27 @@ test "of several longer rivals, the highest is named, and of equal ones the earl
     each(century, all_years),
   ) == :undated(:longer_rival(handsome, named))
 }
+
+test "a member's own best match is its best in the range" {
+  own = match_of(1450, 3.0)
+  matches = [match_of(1399, 5.0), own, match_of(1466, 2.0)]
+  expect judge_member(matches, 1450, century) == :dated(own)
+  expect judge_member(matches, 1466, century) == :undated(:differs_from_group(own, 1466))
+  expect judge_member(matches[..1], 1450, century) == :undated(:nothing_scored)
+}
+
+test "a longer convincing rival outside the range counts against a member too" {
+  (long, handsome) = (match_of(1399, 7.0), match_of(1450, 8.0, overlap: 60))
+  expect judge_member([long, handsome], 1450, century) == :undated(:longer_rival(handsome, long))
+}
+
+test "a group's year that's outside the range comes before any other reason" {
+  year = each(1399, 1501)
+  matches = each<List<Match>>(
+    [],
+    [match_of(year, 9.0)],
+    [match_of(1450, 9.0)],
+    [match_of(1300, 7.0), match_of(year, 9.0, overlap: 60)],
+  )
+  expect judge_member(matches, year, century) == :undated(:outside_range(year))
+}

@@ -91,6 +91,7 @@ fn reason(doubt: Doubt) -> Text {
       + "but {rival.year} has t = {rival.t} over {rival.overlap}."
     :differs_from_group(best, group_year) =>
       "the group gives {group_year}, but its own best match is {best.year}."
+    :outside_range(group_year) => "the group gives {group_year}, which is outside the range."
   }
 }
 

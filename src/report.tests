@@ -106,6 +106,7 @@ test "an undated member has the first line of its reason, and no count of unchec
     (:undated(:near_tie(best, rival)), "1450 and -12 are nearly tied"),
     (:undated(:longer_rival(best, rival)), "a longer match is convincing too"),
     (:undated(:differs_from_group(best, 7)), "the group gives 7, but its own best match is 1450"),
+    (:undated(:outside_range(1452)), "the group gives 1452, which is outside the range"),
     (
       :slipped(best, Slip { rings: 25, year: 1451 }),
       "a ring may have been missed or counted twice",
