@@ -1,4 +1,4 @@
-// ringdate TIMBER... REFERENCE
+// ringdate [--from YEAR] [--to YEAR] TIMBER... REFERENCE
 import cli
 import io
 import system
@@ -9,17 +9,25 @@ import ./input
 import ./report { building_report, report }
 import ./series { Series, Width }
 import ./sliding { Chronology }
+import ./years { YearRange }
 
 // Dates a timber's outermost measured ring against a reference chronology. Several timbers from one
-// building are lined up with each other, and dated together.
+// building are lined up with each other, and dated together. A YEAR may be negative, or beyond the
+// reference's ends, and inner rings may be earlier than --from.
 data Options {
   timbers: TimberFiles,  // one ring width on each line, innermost first
   reference: cli.File,   // a year and a width on each line, for consecutive years
+  from: i32?,            // the earliest year for the outermost measured ring, included
+  to: i32?,              // the latest year for the outermost measured ring, included
 }
+  where not (from is some(earliest) and to is some(latest) and earliest > latest),
+    "--from is later than --to"
 
 type TimberFiles = List<cli.File> where it.size > 0
 
-Options is cli.Cli { timbers as "TIMBER", reference as "REFERENCE" }
+Options is cli.Cli {
+  timbers as "TIMBER", reference as "REFERENCE", from as "--from YEAR", to as "--to YEAR"
+}
 
 table Status  | exit_code: u8 {
   dated       | 0
@@ -74,10 +82,11 @@ fn run(options: Options) -> Status {
     series: detrend(options.reference, listed.widths),
   }
 
+  range = YearRange { from: options.from, to: options.to }
   (text, status) = if timbers is [timber] {
-    date_alone(timber.series, reference)
+    date_alone(timber.series, reference, range)
   } else {
-    date_together(timbers, reference)
+    date_together(timbers, reference, range)
   }
 
   // A name that isn't UTF-8 is printed as it was given too.
@@ -88,12 +97,17 @@ fn run(options: Options) -> Status {
   status
 }
 
-fn date_alone(timber: Series, reference: Chronology) -> (Text, Status) {
-  finding = dating.date(timber, reference)
-  (report(timber, reference, finding), if finding.outcome is :dated(_) { :dated } else { :undated })
+fn date_alone(timber: Series, reference: Chronology, range: YearRange) -> (Text, Status) {
+  finding = dating.date(timber, reference, range)
+  is_dated = finding.outcome is :dated(_)
+  (report(timber, reference, finding, range), if is_dated { :dated } else { :undated })
 }
 
-fn date_together(take timbers: List<Timber>, reference: Chronology) -> (Text, Status) {
+fn date_together(
+  take timbers: List<Timber>,
+  reference: Chronology,
+  range: YearRange,
+) -> (Text, Status) {
   formed = form_groups(timbers) catch e {
     fail Failure {
       status: :bad_series,
@@ -101,9 +115,9 @@ fn date_together(take timbers: List<Timber>, reference: Chronology) -> (Text, St
     }
   }
 
-  findings = formed.map(group => date_group(group, reference))
+  findings = formed.map(group => date_group(group, reference, range))
   is_all_dated = findings.all(finding => finding.dates_every_member())
-  (building_report(findings, reference), if is_all_dated { :dated } else { :undated })
+  (building_report(findings, reference, range), if is_all_dated { :dated } else { :undated })
 }
 
 fn main() -> u8 {

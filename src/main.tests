@@ -345,3 +345,85 @@ test "the barn is refused if its brace is named twice" {
   expect run_with(["tie.txt", "brace.txt", "post.txt", "brace.txt", "oak.txt"]) == (2, "")
   expect Log.lines == ["ringdate: brace.txt: this timber is named twice"]
 }
+
+fn write_samples() -> List<Text> {
+  Fs.files["beam.txt"] = copy sample_beam.bytes
+  Fs.files["reference.txt"] = copy sample_reference.bytes
+  ["beam.txt", "reference.txt"]
+}
+
+test "a range of one year can give a date, with no rivals" {
+  expected = """
+    Dated: the outermost measured ring grew in 1487.
+    The old module agrees.
+
+    Timber: 84 rings. Reference: 1370 to 1529. Range: 1487 to 1487.
+
+          year  overlap     r      t  rank t
+    best  1487       84  0.84  14.31   14.33
+    """
+  expect run_with(["--from", "1487", "--to", "1487"] + write_samples()) == (0, "{expected}\n")
+}
+
+test "the sample beam is undated by a range that ends a year too soon" {
+  expected = """
+    Undated: the evidence is weak.
+    The best match has t = 2.21 and rank t = 1.23. A date needs 6.00 and 5.00.
+
+    Timber: 84 rings. Reference: 1370 to 1529. Range: up to 1486.
+
+           year  overlap     r     t  rank t
+    best   1435       66  0.26  2.21    1.23
+    rival  1440       71  0.24  2.10    2.08
+    rival  1449       80  0.21  1.98    1.43
+    rival  1448       79  0.20  1.79    1.61
+    rival  1467       84  0.19  1.76    1.36
+    """
+  expect run_with(["--to", "1486"] + write_samples()) == (1, "{expected}\n")
+}
+
+test "there's too little to compare if no year in the range can be scored" {
+  expected = """
+    Undated: there's too little to compare.
+    A date needs an overlap of 50 rings, over which both detrended series vary.
+
+    Timber: 84 rings. Reference: 1370 to 1529. Range: 1600 to 1700.
+    """
+  expect run_with(["--from", "1600", "--to", "1700"] + write_samples()) == (1, "{expected}\n")
+}
+
+test "a range that leaves out no year only adds itself to each line with the reference's years" {
+  (options, words) = each<(List<Text>, Text)>(
+    (["--from", "-2147483648", "--to", "2147483647"], "-2147483648 to 2147483647"),
+    (["--from", "+0800"], "800 onward"),
+    (["--from=-5"], "-5 onward"),
+    (["--to", "0", "--to", "9000"], "up to 9000"),
+  )
+  timbers = each<List<Text>>(["beam"], ["peg"], ["beam", "miscounted", "peg", "stranger"])
+  (exit_code, text) = run_with(timbers + ["reference"])
+  expect run_with(timbers + ["reference"] + options)
+    == (exit_code, text.replace("1200 to 1599.", "1200 to 1599. Range: {words}."))
+}
+
+test "a year that isn't a whole number of 32 bits exits with 2, and its option is named" {
+  option = each("--from", "--to")
+  year = each(
+    "1450.0",
+    "1e3",
+    "AD1450",
+    "",
+    " 1450",
+    "2147483648",
+    "-2147483649",
+    "99999999999999999999",
+  )
+  expect run_with([option, year, "beam", "reference"]) == (2, "")
+  expect Log.lines[0].starts_with("ringdate: {option}")
+}
+
+test "a reversed range exits with 2, and both options are named" {
+  (from, to) = each(("1500", "1450"), ("1451", "1450"), ("-1", "-2"))
+  files = each<List<Text>>(write_samples(), ["lost", "reference"])
+  expect run_with(["--from", from, "--to", to] + files) == (2, "")
+  expect Log.lines == ["ringdate: --from is later than --to (see --help)"]
+}

@@ -5,10 +5,16 @@ import ./dating { Finding, Outcome }
 import ./judging { Doubt, min_rank_t, min_t, near_tie_percent }
 import ./series { Series }
 import ./sliding { Chronology, Match, min_overlap }
+import ./years { YearRange, all_years }
 
 const rivals_shown = 4
 
-pub fn report(timber: Series, reference: Chronology, finding: Finding) -> Text {
+pub fn report(
+  timber: Series,
+  reference: Chronology,
+  finding: Finding,
+  range: YearRange = all_years,
+) -> Text {
   // The table has the best match and the next four, or as many as there are.
   claim before table_of(shown) { shown == finding.ranked[..min(5, finding.ranked.size)] }
   claim if not finding.ranked.is_empty() { table_of called }
@@ -19,7 +25,9 @@ pub fn report(timber: Series, reference: Chronology, finding: Finding) -> Text {
   }
 
   text.add("\nTimber: {ring_count(timber.size())}. ")
-  text.add("Reference: {reference.first_year} to {reference.last_year()}.\n")
+  text.add("Reference: {reference.first_year} to {reference.last_year()}.")
+  if range_words(range) is some(words) { text.add(" Range: {words}.") }
+  text.add("\n")
   if not finding.ranked.is_empty() {
     text.add("\n{table_of(finding.ranked.first_items(1 + rivals_shown))}")
   }
@@ -28,11 +36,15 @@ pub fn report(timber: Series, reference: Chronology, finding: Finding) -> Text {
 }
 
 // Each group has a block, with a blank line between blocks.
-pub fn building_report(findings: [GroupFinding], reference: Chronology) -> Text {
+pub fn building_report(
+  findings: [GroupFinding],
+  reference: Chronology,
+  range: YearRange = all_years,
+) -> Text {
   var text = ""
   for at, finding in findings {
     if at > 0 { text.add("\n") }
-    text.add("Group {at + 1}\n{report(finding.group.mean, reference, finding.mean)}\n")
+    text.add("Group {at + 1}\n{report(finding.group.mean, reference, finding.mean, range)}\n")
     for answer in finding.answers { text.add("{member_line(answer, reference)}\n") }
     for name in finding.group.kept_out {
       text.add("{name} is kept out: it or the group may be miscounted.\n")
@@ -59,6 +71,15 @@ fn member_line(answer: Answer, reference: Chronology) -> Text {
 fn unchecked(year: Int, reference: Chronology) -> Text? {
   if year <= reference.last_year() { return none }
   "Unchecked for a miscount: {ring_count(year - reference.last_year())} past the reference's end."
+}
+
+fn range_words(range: YearRange) -> Text? {
+  match (range.from, range.to) {
+    (some(from), some(to)) => "{from} to {to}"
+    (some(from), none) => "{from} onward"
+    (none, some(to)) => "up to {to}"
+    (none, none) => none
+  }
 }
 
 fn ring_count(rings: Int) -> Text { rings.with_noun("ring", "rings") }

@@ -59,3 +59,5 @@ fi
 
 expect_exit 0 "$PROGRAM" --help
 expect_text out usage
+expect_text out '--from YEAR  the earliest year'
+expect_text out '--to YEAR    the latest year'
