@@ -1,4 +1,5 @@
-// The buildings that the owner gave as examples, each with the exact report that it has to get.
+// The buildings that the owner gave as examples, each with the exact report that it has to get,
+// and then the files of the owner's examples of a range.
 
 pub data Example {
   files: List<(Text, Text)>,  // names and contents, in the order of the command line
@@ -10,10 +11,9 @@ fn timber(name: Str, widths: Str) -> (Text, Text) {
   (name, widths.words().map(width => "{width}\n").join(""))
 }
 
-// Each reference starts in 1340.
-fn oak(widths: Str) -> (Text, Text) {
+fn oak(widths: Str, first_year: Int = 1340) -> (Text, Text) {
   var text = ""
-  for at, width in widths.words().list() { text.add("{1340 + at} {width}\n") }
+  for at, width in widths.words().list() { text.add("{first_year + at} {width}\n") }
   ("oak.txt", text)
 }
 
@@ -440,4 +440,92 @@ pub fn with_miscounted_member() -> Example {
       purlin.txt: rings 6 to 99, joined at t = 7.83. Undated: a ring may have been missed or counted twice.
       """,
   }
+}
+
+// A beam of 1500, which by chance fits 1199 nearly as well.
+pub fn beam_with_chance_rival() -> List<(Text, Text)> {
+  [
+    timber(
+      "beam.txt",
+      """
+        3.12 2.8 3.03 6.29 8.87 4.9 3.12 2.76 2.0 3.03 4.88 2.13 3.14 2.78 5.27 2.23 5.82 2.37 1.98
+        2.93 3.43 3.7 3.19 2.94 1.49 3.01 3.61 2.43 3.31 4.0 1.93 2.48 1.23 2.72 1.66 2.77 2.02 2.92
+        1.93 2.72 1.34 0.77 2.79 4.91 1.72 1.93 1.67 0.8 1.6 1.7 1.23 0.87 2.23 2.87 2.08 2.15 2.34
+        1.11 0.9 2.16 3.91 2.4 2.18 0.92 2.89 2.83 1.5 1.79 1.2 1.92 1.59 2.93 1.58 2.34 1.88 1.31
+        1.58 1.6 1.02 1.64
+        """,
+    ),
+    oak(
+      """
+        1.145 0.656 0.794 0.702 1.001 1.566 0.989 0.943 1.12 0.991 1.134 1.094 0.756 0.884 0.91
+        1.082 1.064 0.859 1.315 0.959 1.012 1.564 1.369 1.118 1.235 1.185 1.056 0.916 1.224 1.148
+        0.842 0.854 1.074 1.01 0.893 0.75 0.796 0.757 1.195 0.903 1.153 1.554 0.698 0.649 1.213
+        0.959 1.03 0.986 0.763 1.178 1.444 0.862 0.959 1.352 1.181 1.323 0.87 0.948 1.063 1.121 1.12
+        0.974 1.135 1.133 1.782 1.247 1.561 1.542 1.195 1.455 1.745 1.614 1.098 0.615 0.877 0.747
+        0.607 0.858 0.876 1.226 0.91 0.782 0.725 0.761 0.901 0.811 0.829 1.092 1.034 0.846 1.007
+        0.771 0.897 1.177 1.185 1.144 1.188 1.105 0.656 0.694 0.816 0.89 1.036 1.646 1.168 0.815
+        0.872 1.141 1.118 1.151 1.238 1.018 1.336 1.419 1.176 1.287 1.076 1.007 0.926 0.754 0.878
+        0.999 1.154 1.32 1.029 0.986 0.897 1.105 0.8 1.129 1.185 1.256 1.259 1.336 1.635 1.325 1.163
+        1.103 1.189 1.104 0.839 0.827 0.973 1.048 0.942 1.221 1.305 0.979 0.84 1.097 1.157 1.299
+        0.815 0.977 0.934 0.964 1.275 1.105 1.091 1.183 0.616 0.666 1.064 1.767 0.957 0.804 0.815
+        0.987 1.068 1.361 1.194 1.355 1.435 1.938 1.282 1.453 1.069 0.608 0.419 1.015 0.87 1.086
+        1.131 0.719 0.807 1.092 0.761 1.193 1.194 0.674 0.681 1.064 0.9 1.025 0.78 0.916 1.34 0.935
+        1.137 1.271 0.778 1.305 1.852 1.91 0.903 0.769 1.164 1.209 1.297 1.214 0.926 0.88 1.039
+        1.077 1.619 1.303 0.776 1.083 0.967 0.977 1.161 0.93 0.99 0.972 0.995 1.034 0.921 1.009
+        0.911 0.92 0.801 1.011 1.077 1.187 0.988 1.273 1.202 1.152 0.893 0.826 0.713 1.523 1.372
+        1.069 1.139 0.978 0.956 1.089 1.136 1.401 1.087 0.96 1.067 0.855 1.617 1.167 0.799 1.242
+        1.212 1.057 1.389 1.024 1.456 0.907 0.965 0.975 0.756 0.772 1.746 1.708 1.33 1.07 0.935
+        1.031 1.154 1.133 0.982 1.073 1.021 1.26 1.098 1.101 1.298 1.153 1.008 0.973 0.976 1.116
+        0.807 0.889 1.183 1.44 0.864 0.545 0.797 0.885 1.215 0.83 0.897 0.841 0.91 0.662 0.939 0.985
+        1.136 1.287 0.83 1.22 1.409 0.911 1.111 0.844 1.506 1.095 0.812 0.961 1.59 1.195 0.763 0.882
+        0.803 1.294 0.948 0.942 0.997 0.862 0.732 0.77 1.075 0.911 0.897 1.073 1.075 1.023 1.051
+        1.32 0.732 0.55 0.709 0.946 1.191 0.724 0.694 0.873 1.151 1.21 0.823 1.15 0.731 1.153 0.739
+        0.939 1.064 0.866 0.532 0.768 0.748 0.867 0.882 0.935 0.907 1.016 1.1 1.448 1.059 1.001
+        0.777 0.755 0.663 1.123 1.062 1.04 0.742 0.783 0.767 0.748 1.225 1.162 1.127 0.737 0.85
+        0.811 0.875 1.078 0.891 0.891 0.489 0.598 0.924 0.957 0.756 0.731 0.828 0.861 0.705 1.004
+        0.988 0.966 1.237 1.286 1.312 1.17 1.022 1.471 1.231 0.889 0.914 1.736 0.955 1.184 1.187
+        1.293 1.053 1.044 0.915 0.939 0.635 1.124 1.238 0.89 1.122 0.845 1.072 0.917 1.486 1.486
+        1.229 0.962 0.857 1.116 0.793 1.083 0.743 0.853 0.903 1.439 1.28 1.421 0.812 0.898 0.757
+        1.071 0.996 0.925 0.936 0.7 1.03 0.97 0.893 0.965 1.223 1.102 1.059 1.072 0.657 0.842 1.167
+        0.997 0.673 0.716 1.095 0.894 0.801 1.186 1.526 0.982 0.87 0.798 0.605 0.891 1.009 0.67
+        0.826 0.78 0.941 1.696 1.15 1.022 0.932 0.676 1.08 1.574 1.232 1.456 0.802 1.14 1.432 0.912
+        0.75 0.887 1.148 1.184 2.067 1.131 1.065 1.208 0.905 0.98 1.169 0.911 0.69 0.638 0.724 0.653
+        0.821 0.851 1.137 0.945 0.824 0.766 0.813 0.759 0.85 1.197 0.778 0.709 0.959 0.84 1.089 0.83
+        1.022 0.995 0.999 0.847 1.395 0.868 1.29 1.134 0.981 0.824 1.094 0.808 1.18 1.125 0.662
+        0.834 1.234 1.129 1.171 1.069 0.938 1.127 0.957 0.92 0.73 1.045 0.798 1.243 1.324 1.099
+        0.714 0.648 1.078 1.409 1.18 0.974 0.72 0.87 0.921 0.833 0.861
+        """,
+      first_year: 1000,
+    ),
+  ]
+}
+
+// A pile of the year -12, which ends after its reference does.
+pub fn ancient_pile() -> List<(Text, Text)> {
+  [
+    timber(
+      "pile.txt",
+      """
+        6.35 4.09 2.28 2.49 2.86 3.87 3.98 4.41 2.69 3.41 3.0 2.48 2.98 3.86 2.6 2.58 3.19 4.01 2.57
+        3.41 1.87 2.27 2.72 2.7 2.89 1.94 2.32 3.0 2.22 2.28 2.15 1.7 1.71 2.43 1.77 2.16 2.58 1.63
+        1.84 2.79 2.45 1.81 2.13 2.04 1.86 2.72 2.61 1.71 2.31 2.26 2.17 1.97 1.18 2.42 2.14 2.3
+        1.63 1.54 1.98 1.31 1.73 1.53 1.39 1.81 1.5 1.5 1.75 2.58 1.37 1.54 1.75 1.46 1.64 1.61 1.18
+        """,
+    ),
+    oak(
+      """
+        1.339 1.052 0.826 0.663 0.851 0.754 0.953 1.294 1.235 0.958 1.236 1.061 0.972 1.005 0.911
+        1.042 0.808 0.638 1.097 0.947 0.877 1.034 0.932 0.761 0.873 0.814 1.03 0.953 0.914 1.135
+        0.781 0.658 1.022 1.353 1.12 0.873 1.199 1.215 1.269 0.756 0.842 0.805 0.74 1.024 1.203
+        0.961 0.913 1.28 1.262 1.024 1.09 1.059 0.784 0.815 1.011 1.15 0.826 0.773 0.833 0.706 1.098
+        1.188 1.335 0.718 0.715 1.335 0.871 0.623 0.901 1.381 1.278 0.867 1.03 1.127 1.083 1.098
+        1.208 1.336 1.429 1.367 1.052 0.684 0.959 0.774 1.386 0.949 0.632 0.599 0.93 1.09 1.159
+        1.109 0.874 1.099 0.926 0.702 1.058 1.188 0.864 0.881 1.195 1.299 0.868 1.139 0.653 0.826
+        1.082 1.003 1.009 0.733 0.856 1.088 0.863 0.952 0.975 0.631 0.74 1.065 0.768 0.886 1.067
+        0.796 0.858 1.165 1.233 0.868 1.127 1.155 1.05 1.356 1.298 1.136 1.241 1.227 1.35 1.078
+        0.696 1.179 1.322 1.18 1.05 0.984 1.011 0.835 1.079 1.079 0.832 0.975 0.956 0.967 1.109
+        """,
+      first_year: -170,
+    ),
+  ]
 }

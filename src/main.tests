@@ -315,10 +315,10 @@ test "a bad series for a group's mean exits with 4" {
     == ["ringdate: the mean of beam's group: the old detrending gave 96 indices for 100 rings"]
 }
 
-// Writes the example's files, and returns their names.
-fn write_files(example: examples.Example) -> List<Text> {
-  for (name, contents) in example.files { Fs.files[name] = copy contents.bytes }
-  example.files.map(((name, _)) => name)
+// Writes an example's files, and returns their names.
+fn write_files(files: [(Text, Text)]) -> List<Text> {
+  for (name, contents) in files { Fs.files[name] = copy contents.bytes }
+  files.map(((name, _)) => name)
 }
 
 test "each of the owner's example buildings gets its whole report" {
@@ -330,26 +330,24 @@ test "each of the owner's example buildings gets its whole report" {
     examples.past_the_reference(),
     examples.with_miscounted_member(),
   )
-  expect run_with(write_files(example)) == (example.exit_code, "{example.report}\n")
+  expect run_with(write_files(example.files)) == (example.exit_code, "{example.report}\n")
 }
 
 test "the barn is refused if its post ends with Tucson's end mark" {
-  names = write_files(examples.barn())
+  names = write_files(examples.barn().files)
   Fs.files["post.txt"].extend("999\n")
   expect run_with(names) == (2, "")
   expect Log.lines[0].starts_with("ringdate: post.txt: line 81: the last width can't be 0 or 999.")
 }
 
 test "the barn is refused if its brace is named twice" {
-  _ = write_files(examples.barn())
+  _ = write_files(examples.barn().files)
   expect run_with(["tie.txt", "brace.txt", "post.txt", "brace.txt", "oak.txt"]) == (2, "")
   expect Log.lines == ["ringdate: brace.txt: this timber is named twice"]
 }
 
 fn write_samples() -> List<Text> {
-  Fs.files["beam.txt"] = copy sample_beam.bytes
-  Fs.files["reference.txt"] = copy sample_reference.bytes
-  ["beam.txt", "reference.txt"]
+  write_files([("beam.txt", sample_beam), ("reference.txt", sample_reference)])
 }
 
 test "a range of one year can give a date, with no rivals" {
@@ -426,4 +424,95 @@ test "a reversed range exits with 2, and both options are named" {
   files = each<List<Text>>(write_samples(), ["lost", "reference"])
   expect run_with(["--from", from, "--to", to] + files) == (2, "")
   expect Log.lines == ["ringdate: --from is later than --to (see --help)"]
+}
+
+test "a range gives the date that a chance match centuries away had withheld" {
+  names = write_files(examples.beam_with_chance_rival())
+  expect run_with(names).1.starts_with("Undated: 1500 and 1199 are nearly tied.")
+
+  expected = """
+    Dated: the outermost measured ring grew in 1500.
+    The old module agrees.
+
+    Timber: 80 rings. Reference: 1000 to 1560. Range: 1400 to 1550.
+
+           year  overlap     r     t  rank t
+    best   1500       80  0.57  6.17    5.36
+    rival  1483       80  0.38  3.73    3.89
+    rival  1506       80  0.35  3.39    3.11
+    rival  1403       80  0.32  3.01    3.20
+    rival  1532       80  0.30  2.83    3.49
+    """
+  expect run_with(["--from", "1400", "--to", "1550"] + names) == (0, "{expected}\n")
+}
+
+test "a rival in the range's first year is still nearly tied" {
+  names = write_files(examples.beam_with_chance_rival())
+  expected = """
+    Undated: 1500 and 1199 are nearly tied.
+    They have t = 6.17 and 5.04. A date needs every rival under 75% of the best.
+
+    Timber: 80 rings. Reference: 1000 to 1560. Range: 1199 onward.
+
+           year  overlap     r     t  rank t
+    best   1500       80  0.57  6.17    5.36
+    rival  1199       80  0.49  5.04    4.04
+    rival  1238       80  0.41  4.08    3.52
+    rival  1232       80  0.40  3.88    3.52
+    rival  1277       80  0.39  3.81    2.77
+    """
+  expect run_with(["--from", "1199"] + names) == (1, "{expected}\n")
+}
+
+test "a range may start in a negative year, and end past the reference" {
+  names = write_files(examples.ancient_pile())
+  expected = """
+    Dated: the outermost measured ring grew in -12.
+    The old module agrees.
+    Unchecked for a miscount: 8 rings past the reference's end.
+
+    Timber: 75 rings. Reference: -170 to -20. Range: -60 to 100.
+
+           year  overlap     r      t  rank t
+    best    -12       67  0.89  16.34   15.37
+    rival   -18       73  0.29   2.56    2.67
+    rival    -6       61  0.25   2.01    2.04
+    rival   -35       75  0.19   1.68    1.90
+    rival   -39       75  0.19   1.67    2.07
+    """
+  expect run_with(["--from", "-60", "--to", "100"] + names) == (0, "{expected}\n")
+}
+
+test "the barn's brace is undated if its group puts it outside the range" {
+  names = write_files(examples.barn().files)
+  expected = """
+    Group 1
+    Dated: the outermost measured ring grew in 1487.
+    The old module agrees.
+
+    Timber: 107 rings. Reference: 1340 to 1520. Range: 1460 to 1500.
+
+           year  overlap     r     t  rank t
+    best   1487      107  0.56  7.10    5.81
+    rival  1468      107  0.24  2.60    2.00
+    rival  1483      107  0.20  2.16    1.33
+    rival  1460      107  0.19  1.99    2.02
+    rival  1491      107  0.18  1.93    2.25
+
+    post.txt: rings 11 to 90. Dated 1470.
+    brace.txt: rings 1 to 72, joined at t = 9.80. Undated: the group gives 1452, which is outside the range.
+    tie.txt: rings 28 to 107, joined at t = 9.01. Dated 1487.
+    """
+  expect run_with(["--from", "1460", "--to", "1500"] + names) == (1, "{expected}\n")
+}
+
+test "a group forms and is dated as it is with no range, though its first timber ends outside it" {
+  names = write_files(examples.barn().files)
+  (exit_code, text) = run_with(["--from", "1487", "--to", "1487"] + names)
+  expect exit_code == 1
+  expect text.lines().last_items(3) == [
+    "post.txt: rings 11 to 90. Undated: the group gives 1470, which is outside the range.",
+    "brace.txt: rings 1 to 72, joined at t = 9.80. Undated: the group gives 1452, which is outside the range.",
+    "tie.txt: rings 28 to 107, joined at t = 9.01. Dated 1487.",
+  ]
 }
