@@ -21,3 +21,7 @@ awk '$1 <= -1100' reference > shorter
 "$PROGRAM" timber shorter > out
 grep -qF 'Dated: the outermost measured ring grew in -1000.' out || { cat out; exit 1; }
 grep -qF "Unchecked for a miscount: 100 rings past the reference's end." out || { cat out; exit 1; }
+
+# The widest range takes no longer than none, and changes only the line that shows it.
+"$PROGRAM" --from -2147483648 --to 2147483647 timber shorter > limited
+sed '/^Timber: /s/$/ Range: -2147483648 to 2147483647./' out | diff - limited

@@ -23,3 +23,10 @@ BEGIN {
 "$PROGRAM" *.txt reference > out || { cat out; exit 1; }
 [ "$(grep -c '^Group ' out)" = 1 ] || { cat out; exit 1; }
 [ "$(grep -c '^\([0-9]*\)\.txt: .* Dated \1\.$' out)" = 100 ] || { cat out; exit 1; }
+
+# This range leaves out the earlier half of them.
+code=0
+"$PROGRAM" --from 1151 --to 1200 *.txt reference > out || code=$?
+[ "$code" = 1 ] || { cat out; exit 1; }
+[ "$(grep -c '^\([0-9]*\)\.txt: .* Dated \1\.$' out)" = 50 ] || { cat out; exit 1; }
+[ "$(grep -c '^\([0-9]*\)\.txt: .* gives \1, which is outside' out)" = 50 ] || { cat out; exit 1; }
