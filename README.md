@@ -157,6 +157,47 @@ evidence would have left it undated. Chance dates are too rare to show in the ta
 buildings, 2 of the 18,000 timbers got a wrong date alone, and 2 together. In 3,000 from another
 forest, 15 got a date alone and 40 together, since a chance match of a mean can date several members.
 
+## Limiting a date to a range of years
+If you know roughly when a building went up, give `--from YEAR`, `--to YEAR` or both. They're the
+earliest and latest years for the outermost measured ring, both included. Inner rings may be earlier.
+
+    $ out/ringdate --from 1450 --to 1500 samples/beam.txt samples/reference.txt
+    Dated: the outermost measured ring grew in 1487.
+    The old module agrees.
+
+    Timber: 84 rings. Reference: 1370 to 1529. Range: 1450 to 1500.
+
+           year  overlap     r      t  rank t
+    best   1487       84  0.84  14.31   14.33
+    rival  1467       84  0.19   1.76    1.36
+    rival  1498       84  0.17   1.63    1.93
+    rival  1453       84  0.16   1.52    1.29
+    rival  1473       84  0.16   1.47    0.12
+
+With one option, that's `Range: 1450 onward.` or `Range: up to 1500.` A year may be negative, or beyond
+the reference's ends. It's bad input if a year isn't a whole number that fits in 32 bits, or if
+`--from` is later than `--to`.
+
+The best match and its rivals are the highest-scoring years in the range, with the overlaps and scores
+that they'd have without it. Weak evidence and near ties are judged among those years, so a chance
+match centuries away is no longer a near tie. If none can be scored, there's too little to compare.
+
+**Three checks still look outside the range,** and can withhold a date:
+- **The old module** knows no range. If a year outside it scores higher, the old module gives that
+  year, so the timber is undated. A range never changes a published date.
+- **A longer rival** that's convincing counts wherever it lies, so a range never lets a short overlap
+  beat it. The reason may then name a year that the table doesn't list.
+- **A miscount** is looked for up to 10 years either side of the best match, even past the range's ends.
+
+**With several timbers,** groups form as they do without a range. It then applies to each mean and each
+member, so a member's own best match is its best in the range. A mean ends with its latest member, so
+the range has to include that one for the group to be dated. If a dated group puts a member outside
+the range, that comes before any other reason:
+
+    brace.txt: rings 1 to 72, joined at t = 9.80. Undated: the group gives 1452, which is outside the range.
+
+The rates above were all measured without a range.
+
 ## What's proved, checked and tested
 **Proved** of one timber or one mean, from the two detrended series to the finding, for any run that
 doesn't panic:
@@ -165,14 +206,16 @@ doesn't panic:
   counting back from the outermost ring. The *r* is Pearson's, from exact sums. The *t* comes from
   that *r* and overlap, and the rank *t* from the ranks' *r* and the same overlap. A ring is ranked
   within its whole series, so years outside the overlap affect the rank *t* too.
-- A year is given only if it has the overlap, *t* and rank *t* above, every other year that can be
-  scored is under 75% of its *t*, no longer rival is convincing, and no outer stretch of the shared
-  rings fits a year nearby better, by the figures above.
+- A year is given only if it's in the range, it has the overlap, *t* and rank *t* above, and every other
+  year in the range that can be scored is under 75% of its *t*. Also, in the range or out of it, no
+  longer rival is convincing, and no outer stretch of the shared rings fits a year nearby better, by
+  the figures above. With neither option, every year is in the range.
 - A year that meets all those rules is given, unless the old module differs. When weak evidence, a
   tie, a longer rival or a miscount is blamed, that's true of the scores. "Weak" speaks only of the
-  year with the highest *t*.
-- The table is made from the five highest *t*-values, in order, with the earlier year first in a tie.
-  A year that's given is the first of them.
+  year with the highest *t* in the range.
+- The table is made from the five highest *t*-values in the range, in order, with the earlier year
+  first in a tie. A year that's given is the first of them.
+- A year's overlap and scores are the same with a range as without.
 
 The code and its claims share the formula that turns *r* into *t*, and the rounding to two places, so
 those are only tested. No proof says that a year which meets the rules is the true one.
@@ -180,9 +223,11 @@ those are only tested. No proof says that a year which meets the rules is the tr
 **Proved** of timbers that are dated together, from their detrended series to their findings:
 - Each timber is in exactly one group, and each member of a group gets one answer.
 - In a dated group, any two dated members are as many years apart as the last rings listed for them.
-- A member of a dated group is dated just if its own best match is the group's year for it, no longer
-  rival is convincing, no outer stretch fits a year nearby better, and the old module agrees.
-- A member of an undated group gets the answer that it gets alone.
+- A member of a dated group is dated just if its own best match in the range is the group's year for
+  it, no longer rival is convincing, no outer stretch fits a year nearby better, and the old module
+  agrees.
+- A member of an undated group gets the answer that it gets alone, with the same range.
+- No member is dated outside the range. If a dated group puts one there, that's the reason it gets.
 
 Which timbers join, where and in what order, and which are kept out, is only tested. So is the mean,
 apart from its rounding. Both are compared with a plain version that shares only the detrending and
@@ -205,10 +250,11 @@ those are only tested. So is that a good file is accepted, and which line a refu
   of a group, it's given that timber's own widths, as it would be alone.
 
 **Only tested:** the Rust module, which of several slipped stretches is named, reading the reference,
-wording the report (with its count of unchecked rings) and the exit codes.
+reading `--from` and `--to` and passing them on, wording the report (with its range and its count of
+unchecked rings) and the exit codes.
 
 The tests compare every score, and the miscount check, with a plain version that shares no code with
-them. They hold both examples above to their whole output, and both tables of rates to their counts.
+them. They hold the examples above to their whole output, and both tables of rates to their counts.
 They run old and new on hundreds of made-up timbers whose years are known. They run the built program
 on 5,000 rings against 14,000 years, which takes under a second, and on 100 timbers of about 200 rings
 together, which takes a few seconds. The time to form groups grows with the square of the number of

@@ -38,6 +38,7 @@ expect_example() {
 cp -R "$samples" samples
 expect_example samples/beam.txt
 expect_example samples/barn/
+expect_example --from
 
 for timber in tie post brace; do
   expect_exit 1 "$PROGRAM" "samples/barn/$timber.txt" samples/barn/oak.txt
