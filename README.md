@@ -199,59 +199,59 @@ the range, that comes before any other reason:
 The rates above were all measured without a range.
 
 ## What's proved, checked and tested
-**Proved** of one timber or one mean, from the two detrended series to the finding, for any run that
-doesn't panic:
+The proofs hold for any run that doesn't panic. None says that a year which meets the rules is the
+true one.
+
+**Proved** of one timber or one mean, once it and the reference are detrended:
 - Every year that leaves 50 shared rings, over which both series vary, is scored once. Its overlap is
-  the number of shared rings, and its scores come from all of them, each set against its own year,
-  counting back from the outermost ring. The *r* is Pearson's, from exact sums. The *t* comes from
-  that *r* and overlap, and the rank *t* from the ranks' *r* and the same overlap. A ring is ranked
-  within its whole series, so years outside the overlap affect the rank *t* too.
-- A year is given only if it's in the range, it has the overlap, *t* and rank *t* above, and every other
-  year in the range that can be scored is under 75% of its *t*. Also, in the range or out of it, no
-  longer rival is convincing, and no outer stretch of the shared rings fits a year nearby better, by
-  the figures above. With neither option, every year is in the range.
-- A year that meets all those rules is given, unless the old module differs. When weak evidence, a
-  tie, a longer rival or a miscount is blamed, that's true of the scores. "Weak" speaks only of the
-  year with the highest *t* in the range.
-- The table is made from the five highest *t*-values in the range, in order, with the earlier year
-  first in a tie. A year that's given is the first of them.
+  the number of shared rings, and its scores come from all of them, each set against its own year.
+- The *r* is Pearson's, from exact sums, and the *t* comes from that *r* and the overlap. The rank *t*
+  does the same with each ring's rank in its whole series, so rings outside the overlap affect it too.
+- A year is given if it passes every test in the table of thresholds, and not otherwise. It has to be
+  in the range, if there is one, and only years in the range count as near ties. A longer rival or a
+  miscount counts wherever it lies.
+- When weak evidence, a tie, a longer rival or a miscount is blamed, that's true of the scores. "Weak"
+  speaks only of the year with the highest *t* in the range.
+- The report's table is made from the five highest *t*-values in the range, in order, with the earlier
+  year first in a tie. A year that's given is the first of them.
 - A year's overlap and scores are the same with a range as without.
 
-The code and its claims share the formula that turns *r* into *t*, and the rounding to two places, so
-those are only tested. No proof says that a year which meets the rules is the true one.
+The formula that turns *r* into *t*, and the rounding to two places, are only tested.
 
-**Proved** of timbers that are dated together, from their detrended series to their findings:
-- Each timber is in exactly one group, and each member of a group gets one answer.
-- In a dated group, any two dated members are as many years apart as the last rings listed for them.
-- A member of a dated group is dated just if its own best match in the range is the group's year for
-  it, no longer rival is convincing, no outer stretch fits a year nearby better, and the old module
-  agrees.
+**Proved** of timbers that are dated together, once they're detrended:
+- Each timber is in exactly one group, and gets one answer.
+- In a dated group, any two dated members are as many years apart as their last rings are in the mean.
+- A member of a dated group is dated if its own best match in the range is the group's year for it,
+  and it passes the tests for a longer rival, a miscount and the old module. Otherwise it's undated.
 - A member of an undated group gets the answer that it gets alone, with the same range.
 - No member is dated outside the range. If a dated group puts one there, that's the reason it gets.
 
 Which timbers join, where and in what order, and which are kept out, is only tested. So is the mean,
-apart from its rounding. Both are compared with a plain version that shares only the detrending and
-the rules for a date. That the order of the names never changes a report rests on sorting them first.
-The sort is proved, and the whole report is tested for all 120 orders of five timbers with ties.
+apart from its rounding. The tests compare both with a plain version that shares only the detrending
+and the rules for a date. That the order of the names never changes a report is only tested too, for
+all 120 orders of five timbers with ties. It rests on sorting the names, and the sort is proved.
 
 **Proved** of a timber's file that's accepted:
 - Its rings are the lines that hold a width, in order. Every other line between the first and the
   last of them is a comment whose `#` stands alone.
-- The last ring isn't a 0 or a bare 999.
+- The last width isn't 0, and isn't written exactly as `999`.
 
-These claims share with the code how a file is split into lines and how a width is read from one, so
-those are only tested. So is that a good file is accepted, and which line a refusal names.
+That says nothing of the lines before the first width or after the last. So it's only tested that an
+unreadable outermost ring, such as `1,25`, is refused and not skipped. Also only tested: splitting a
+file into lines, reading a width from one, accepting a good file, and which line a refusal names.
 
 **Checked on every run,** with a proof that the check can't be skipped:
 - The old detrending returned one index for each ring, which is the exact index rounded to the
   nearest whole number. The formula for the exact index is only tested, against whole-number
   arithmetic, and so is that a right series is accepted.
-- The old module, given the same widths and years, agrees with any date that's reported. For a member
+- The old module, given the same widths and years, agrees with any year that's given. For a member
   of a group, it's given that timber's own widths, as it would be alone.
 
-**Only tested:** the Rust module, which of several slipped stretches is named, reading the reference,
-reading `--from` and `--to` and passing them on, wording the report (with its range and its count of
-unchecked rings) and the exit codes.
+**Only tested,** though every date that you see depends on it:
+- Reading the reference, `--from` and `--to`.
+- Handing the right widths, names and range to the proved code, and printing its answers: the years,
+  the wording, the count of unchecked rings and the exit code.
+- The Rust module, and which stretch of rings a miscount's message names if several fit.
 
 The tests compare every score, and the miscount check, with a plain version that shares no code with
 them. They hold the examples above to their whole output, and both tables of rates to their counts.
