@@ -42,3 +42,54 @@ Every wrong year below comes with exit code 0, and the old module agrees with it
 9. **Chance and freak rings give dates, at about README.md's rates.** Of unrelated timbers, 45 in 5,000
    were dated against 12,000 years, 50 with a range of half of them, and 1 with a range of 200 years.
    With two tenfold rings lined up, 76 in 1,000 were dated.
+
+## 2027-01-06, second review, at 4bf3d84
+**One bug found.** All of this was run on the built or released program, with the samples or made-up
+timbers. Every wrong year below comes with "The old module agrees." and exit code 0.
+
+### Bug: zeros that pad the start of both files give a firm, wrong date
+A spreadsheet whose empty cells were filled with 0 gives such files. Here are the sample beam's outer
+60 rings, and the sample reference, each after 200 zeros:
+
+    { yes 0 | head -200; tail -60 samples/beam.txt; } > timber
+    { seq -f '%g 0' 1170 1369; cat samples/reference.txt; } > reference
+    tmp/main timber reference
+
+- **What it did:** `Dated: the outermost measured ring grew in 1429.`, with an overlap of 260,
+  t = 12.70 and no warning. The true year, 1487, is listed as a rival.
+- **The right answer** is a refusal, or an undated timber. The same rings are dated 1487 if either
+  file is unpadded. With both padded, rule 1 bars that year, since the old module gives 1429.
+- **A timber that's too short gets a date too.** The beam's outer 22 rings have "too little to
+  compare". With 50 zeros before each file's widths, they're dated 1391, at t = 11.90.
+- **Why it's a bug:** SPEC.md leaves weak evidence undated, and README.md asks for 50 shared rings to
+  keep out chance matches. README.md does call these zeros rings, but they're no evidence for any
+  year, and padding at a timber's other end is already refused for giving a wrong date.
+- **How often:** with 200 zeros in each file, 63 of 1,000 timbers of 60 rings got a wrong year, and 1
+  the right one. Unpadded, none was wrong and 777 were right.
+- **Groups are affected too.** Of 200 pairs of 30-ring timbers that shared no year, each after 120
+  zeros, 23 were joined. None of those was dated against the unpadded reference.
+
+### Also tried, with no bug found
+- The release, moved, linked, run from the PATH, with no environment, with each standard stream
+  closed, and 64 times at once. Renamed, or without its Rust half, it says what's missing and exits 2.
+- Options among the file names, `--`, `-`, and a folder as a timber.
+- Widths in reverse order, rounded coarsely, and scaled by 1e-300 to 1e300. No scale changed a verdict.
+- Against 9,000 years, 50 timbers of 1,000 rings took 34 s, and 400 of 100 rings took 41 s, with no
+  wrong date. One timber against a million years took 6 s.
+
+### For the owner to decide
+These go on from the list above. Each follows from a stated rule, but could hurt a dater.
+
+10. **Two cores in one file are dated as one long timber.** The beam, then `# second core`, then its
+    outer 30 widths again, is dated 1517. With cores of 150 and 60 rings, 167 of 200 files got a wrong
+    year. Should a date be withheld when a long outer stretch doesn't fit it at all?
+11. **Zeros before a timber alone get it past the 50-ring minimum.** The beam's outer 30 rings, after
+    20 zeros, are dated, though rightly. Many zeros cost dates instead: of 200 timbers of 80 rings, 187
+    were dated, but only 49 after 221 zeros.
+12. **Recurring narrow rings give more chance dates than README.md's plain rates.** In two unrelated
+    forests, growth fell to about a third every 8 to 10 years, as with insect outbreaks. Against 400
+    years, 50 of 1,000 timbers from the wrong forest were dated, and 3 without the outbreaks.
+13. **A miscount in a group's longest timber can cost a sound member its date.** One of 300 rings
+    lost its 91st. A sound timber that ended five years before that was dated alone in all 200 cases,
+    and in the group in 1: "the group gives 1336, but its own best match is 1335". That reason doesn't
+    say that another timber may be the miscounted one.
