@@ -1,5 +1,5 @@
 // The buildings that the owner gave as examples, each with the exact report that it has to get,
-// and then the files of the owner's examples of a range.
+// and then the owner's examples of a range, and of faults in a timber.
 
 pub data Example {
   files: List<(Text, Text)>,  // names and contents, in the order of the command line
@@ -528,4 +528,80 @@ pub fn ancient_pile() -> List<(Text, Text)> {
       first_year: -170,
     ),
   ]
+}
+
+// A timber joins the group, but its own outer rings don't follow the reference.
+pub fn with_ill_fitting_member() -> Example {
+  Example {
+    files: [
+      timber(
+        "plate.txt",
+        """
+          4.42 5.18 4.65 5.41 2.44 4.53 5.01 4.38 2.08 2.1 3.39 2.32 3.18 3.76 3.51 2.31 3.61 3.76
+          1.92 2.71 2.68 2.32 2.45 3.76 4.35 4.18 4.92 2.59 1.25 1.99 1.76 2.11 4.45 2.95 2.11 2.35
+          1.78 2.12 2.19 2.52 2.92 1.82 1.32 1.98 1.8 1.77 1.92 2.44 2.15 1.69 2.77 1.84 2.0 1.24
+          1.35 0.9 0.66 1.49 1.43 1.59 1.54 1.1 1.44 2.05 2.29 1.64 1.9 0.81 1.56 2.32 2.45 1.0 1.44
+          1.73 1.51 1.69 1.46 1.31 1.52 2.42 1.51 1.06 2.09 2.8 2.6 1.67 1.75 2.02 1.2 1.5 1.76 1.05
+          1.67 1.21 2.21 1.62 0.96 0.94 0.6 0.85 1.12 1.81 0.79 0.64 0.97 1.25 1.11 1.13 3.47 1.18
+          1.07 1.16 1.04 1.49 0.81 1.74 2.36 1.57 2.11 1.45
+          """,
+      ),
+      timber(
+        "post.txt",
+        """
+          3.77 2.5 3.24 5.34 3.96 1.95 3.17 3.16 2.09 3.93 3.51 3.58 3.46 3.76 6.06 4.81 4.33 3.74
+          1.72 1.92 2.91 2.71 4.59 3.2 2.78 3.87 2.19 2.02 2.85 2.15 1.97 2.01 1.46 2.26 2.79 2.33
+          2.3 2.42 2.73 2.46 2.79 2.18 1.76 2.05 1.51 1.34 1.04 1.3 1.3 1.4 1.41 1.14 1.35 1.56 2.37
+          2.65 3.18 0.98 2.2 2.04 2.87 1.46 1.28 1.71 1.09 1.71 1.49 1.5 1.34 2.33 2.09 1.56 2.32
+          3.03 2.3 1.59 1.85 2.43 1.54 1.44 2.78 1.02 1.98 1.29 2.47 1.71 1.18 0.95 0.57 1.08 1.0
+          1.18 1.1 0.77 1.2 1.25 1.18 1.45 3.49 1.01
+          """,
+      ),
+      timber(
+        "stud.txt",
+        """
+          5.37 4.8 5.39 5.56 2.24 3.06 2.94 3.67 2.97 2.43 2.94 2.15 2.9 3.48 2.8 1.95 2.08 2.35
+          1.44 2.92 3.6 3.12 2.98 2.1 3.53 2.6 3.89 2.78 1.4 2.37 2.35 1.98 4.1 3.28 3.03 2.41 1.97
+          1.2 3.96 1.94 1.72 1.69 1.31 1.78 2.32 1.77 1.81 2.67 2.68 2.12 2.38 1.67 2.11 1.57 1.08
+          1.13 0.77 1.19 1.09 1.31 1.32 1.43 1.2 2.09 2.53 1.15 1.86 1.04 1.79 1.88 1.69 1.74 0.89
+          1.48 1.05 1.32 1.74 1.52 1.68 2.16 2.37 1.66 2.2 1.99 1.88 1.25 1.27 1.64 1.6 2.0
+          """,
+      ),
+      oak(
+        """
+          0.756 1.009 1.055 0.737 1.071 0.823 1.024 1.404 0.988 0.811 0.927 1.073 0.688 0.672 0.667
+          0.743 0.776 1.052 1.039 0.783 1.044 1.381 1.743 1.861 1.462 0.932 1.137 1.236 0.932 0.71
+          0.517 1.02 0.794 1.073 0.843 1.024 0.781 1.29 0.8 0.64 1.002 0.901 0.837 0.771 1.22 1.553
+          0.986 1.319 1.492 0.905 0.911 0.976 1.135 1.028 1.386 0.817 1.039 0.62 0.896 1.272 0.975
+          0.985 1.079 0.844 0.831 1.197 1.042 1.144 1.21 1.426 1.262 1.244 1.422 0.968 0.893 0.927
+          0.817 0.826 0.741 0.781 0.893 1.042 0.79 0.932 0.918 0.955 0.988 1.163 0.906 0.995 0.909
+          0.94 0.889 1.051 1.052 0.942 0.87 1.049 1.024 0.926 1.583 0.797 0.881 1.66 1.56 1.328
+          1.095 1.322 1.182 1.063 0.838 1.429 1.123 0.984 1.147 1.416 1.259 0.975 0.713 0.75 1.028
+          0.82 0.891 0.766 0.663 1.003 0.826 0.765 0.948 1.358 0.885 0.912 0.883 0.582 0.86 0.747
+          1.179 1.385 1.407 1.539 1.507 0.608 0.978 0.87 0.826 0.745 0.681 0.61 0.695 1.127 1.094
+          1.253 1.134 0.669 1.054 1.239 0.966 1.666 1.062 1.212 1.134
+          """,
+        first_year: 1360,
+      ),
+    ],
+    exit_code: 1,
+    report: """
+      Group 1
+      Dated: the outermost measured ring grew in 1500.
+      The old module agrees.
+
+      Timber: 120 rings. Reference: 1360 to 1520.
+
+             year  overlap     r     t  rank t
+      best   1500      120  0.55  7.18    6.91
+      rival  1503      120  0.35  4.09    4.15
+      rival  1437       78  0.34  3.16    3.40
+      rival  1535      105  0.29  3.13    2.83
+      rival  1411       52  0.39  3.01    2.70
+
+      plate.txt: rings 1 to 120. Dated 1500.
+      post.txt: rings 11 to 110, joined at t = 11.31. Dated 1490.
+      stud.txt: rings 1 to 90, joined at t = 6.81. Undated: the outer rings don't fit.
+      """,
+  }
 }

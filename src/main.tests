@@ -516,3 +516,27 @@ test "a group forms and is dated as it is with no range, though its first timber
     "tie.txt: rings 28 to 107, joined at t = 9.01. Dated 1487.",
   ]
 }
+
+test "the sample beam is undated if a second core follows it" {
+  beam = lines_of(sample_beam)
+  expected = """
+    Undated: the outer rings don't fit.
+    The best match is 1517, but the last 40 rings compared don't follow the reference there.
+
+    Timber: 114 rings. Reference: 1370 to 1529.
+
+           year  overlap     r     t  rank t
+    best   1517      114  0.54  6.80    6.97
+    rival  1487      114  0.28  3.19    2.53
+    rival  1564       79  0.24  2.17    2.17
+    rival  1424       55  0.27  2.05    1.94
+    rival  1540      103  0.19  2.02    1.81
+    """
+  expect run_on(beam + ["# second core"] + beam.last_items(30), lines_of(sample_reference)) == 1
+  expect printed_lines() == lines_of(expected)
+}
+
+test "a member of a dated group is undated if its outer rings don't fit" {
+  example = examples.with_ill_fitting_member()
+  expect run_with(write_files(example.files)) == (example.exit_code, "{example.report}\n")
+}
