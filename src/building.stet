@@ -1,5 +1,5 @@
 // Dates a group of a building's timbers, first by its mean and then one timber at a time.
-import ./dating { Finding, Outcome, date, date_member }
+import ./dating { Finding, Outcome, date, date_member, outer_rings_fit }
 import ./groups { Group, Member }
 import ./legacy { Legacy }
 import ./series { Series }
@@ -27,6 +27,14 @@ pub fn date_group(
 
   // A member's year is the one that the old module gives its own widths against the reference.
   claim every answer in result.answers { has_old_year(answer, reference) }
+
+  // Neither the mean nor a member is dated to a year that its own outer rings don't fit.
+  claim if result.mean.outcome is :dated(best) { outer_rings_fit(group.mean, reference, best.year) }
+  claim every answer in result.answers {
+    if answer.outcome is :dated(best) {
+      outer_rings_fit(answer.member.timber.series, reference, best.year)
+    }
+  }
 
   // In a dated group, dated members are as many years apart as their last rings are in the mean.
   claim if result.mean.outcome is :dated(_) {

@@ -2,7 +2,7 @@
 import ./judging { Doubt, in_range, is_ranked, judge, judge_member, ranking }
 import ./legacy { Legacy }
 import ./series { Series }
-import ./sliding { Chronology, Match, can_be_scored, slide }
+import ./sliding { Chronology, Match, can_be_scored, outer_r, slide }
 import ./slips { Slip, find_slip, has_slip, is_slip }
 import ./years { YearRange, all_years, is_within }
 
@@ -14,6 +14,11 @@ pub type Outcome =
 
 pub data Finding { outcome: Outcome, ranked: List<Match> }
 
+// README.md's rule, with its own figures: the last 40 rings compared follow the reference.
+pub spec fn outer_rings_fit(timber: Series, reference: Chronology, year: Int) -> Bool {
+  outer_r(timber, reference, year, 40) is some(r) and r >= 0.1
+}
+
 pub fn date(timber: Series, reference: Chronology, range: YearRange = all_years) -> Finding {
   claim if result.outcome is :dated(best) { is_within(best.year, range) }
 
@@ -24,6 +29,9 @@ pub fn date(timber: Series, reference: Chronology, range: YearRange = all_years)
 
   // Nor is one given if any outer stretch fits a year nearby better.
   claim if result.outcome is :dated(best) { not has_slip(timber, reference, best.year) }
+
+  // Nor does one rest on the inner rings alone.
+  claim if result.outcome is :dated(best) { outer_rings_fit(timber, reference, best.year) }
 
   // No year that could have been right is passed over: each was scored, and fell well short.
   claim if result.outcome is :dated(best) {
@@ -84,6 +92,7 @@ pub fn date_member(
     best.year == group_year
       and judge_member(slide(timber, reference), group_year, range) == :dated(best)
       and not has_slip(timber, reference, best.year)
+      and outer_rings_fit(timber, reference, best.year)
       and old_year returned some(best.year)
   }
 

@@ -131,6 +131,16 @@ fn Overlap.correlate(self, timber: [Int], reference: [Int]) -> F64? {
   correlation(timber[@in_timber..][..@size], reference[@in_reference..][..@size])
 }
 
+// Pearson's r of the outer `rings` shared rings, if there are that many and both sides vary.
+pub spec fn outer_r(timber: Series, reference: Chronology, year: Int, rings: Int) -> F64? {
+  opaque
+  last_year = reference.first_year + reference.series.indices.size - 1
+  xs = shared(timber.indices, year, reference.series.indices, last_year)
+  ys = shared(reference.series.indices, last_year, timber.indices, year)
+  if not 0 <= rings <= min(xs.size, ys.size) { return none }
+  pearson_if_any(xs[xs.size - rings..], ys[ys.size - rings..])
+}
+
 // The t-value of the outer `rings` shared rings, if there are that many and both sides vary.
 pub spec fn outer_t(timber: Series, reference: Chronology, year: Int, rings: Int) -> F64? {
   opaque
