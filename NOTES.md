@@ -20,7 +20,8 @@
    why. When one year clearly wins, I get it. All three are judged among the years in the range. Only
    a member of a dated group is judged otherwise: it's undated if its own best match isn't the group's
    year for it, however strong that match is, and if it is, weak evidence and near ties don't count
-   against it. Every other check still does.
+   against it. A longer rival, a miscount, outer rings that don't fit and the old module count against
+   any year, even one that clearly wins.
 5. No date rests on a series from the old detrending that wasn't checked against my ring widths.
 6. In a timber's file that's accepted, each line from the first width to the last is one ring or a
    plain comment, and the last ring isn't a 0 or a bare 999.
@@ -30,6 +31,7 @@
 9. The order in which I name the timbers never changes a report.
 10. No timber is dated to a year outside my range.
 11. A year's overlap and scores are the same with a range as without.
+12. No timber or mean is dated to a year at which its last 40 compared rings have r under 0.10.
 
 ## Other rules
 - The command runs the old dating before it gives a date, and leaves the timber undated if they differ.

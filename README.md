@@ -49,7 +49,8 @@ Each position then gets Pearson's *r* over its overlap of *n* rings, and is rank
 *t* = *r* √((*n* − 2) / (1 − *r*²)), after Baillie and Pilcher. That weighs a correlation by how many
 rings support it. The old module ranks by *t* too, which is why its dates can stand.
 
-The best position gives a date only if it passes all of these. Otherwise the reason is printed.
+The best position gives a date only if it passes all of these. Otherwise the first that it fails
+is printed as the reason.
 
 | It needs | Because |
 |-|-|
@@ -59,6 +60,7 @@ The best position gives a date only if it passes all of these. Otherwise the rea
 | Every other year under 75% of its *t* | Anything closer is a near tie. At *t* = 6 that's 4.5, just above what chance usually gives. As a ratio, it also sees 20 against 18 as a tie. |
 | No longer rival that's convincing | A rival with over a tenth more overlap, which passes the first three tests, is never overruled. |
 | Outer rings that fit no year nearby better | A missed or doubled ring puts the date off by one. So each outer stretch of 15, 20, 25… rings is tried up to 10 years off, where a better fit with *t* of 3.5 withholds the date. From 3 years off, its *t* has to be better by over 4, or chance would withhold a tenth of noisy timbers' dates. |
+| *r* of 0.10 over the last 40 rings compared | A second core in the file adds years to the first one's match. So the overlap's outermost 40 rings have to follow the reference by themselves. If their *r* is lower, or either detrended series doesn't vary there, "the outer rings don't fit". |
 | The same year from the old module | The lab's published dates have to stand. It has the same widths and statistic, so it's no second opinion on a miscount or a chance match. |
 
 **A date is evidence, and not a certainty.** Of unrelated made-up timbers, 6 in 5,000 got a date by
@@ -73,9 +75,9 @@ the tree's own noise counts for about as much as the weather (a noise of 0.2 in 
 
 | Rings missed together | 10 rings from the end | 30 from the end | 60 from the end |
 |-|-:|-:|-:|
-| 1 | 249 | 38 | 1 |
-| 3 | 263 | 70 | 6 |
-| 11 | 288 | 229 | 59 |
+| 1 | 248 | 30 | 1 |
+| 3 | 263 | 58 | 4 |
+| 11 | 287 | 172 | 34 |
 
 A miscount of more than 10 rings isn't looked for: with 20 lost 100 from the end of 320, half of 300
 timbers got a wrong date. One in rings that lie past the end of the reference can't be seen, so a date
@@ -126,11 +128,12 @@ that it would get alone. If it's dated, that gives each member a year:
 - A member whose own best match with the reference is another year is undated, however strong that
   match is: `Undated: the group gives 1466, but its own best match is 1402.`
 - Any other member is judged as it would be alone, except that weak evidence and near ties don't count
-  against it. Too short an overlap, a longer rival, a miscount and the old module still do.
+  against it. Too short an overlap, a longer rival, a miscount, outer rings that don't fit and the old
+  module still do.
 
 A member that's dated past the reference's end has the "Unchecked" sentence, with its own count. The
-block ends with a line for each timber whose last try at the group failed for a miscount. That changes
-no date:
+block ends with a line for each timber whose last try at the group failed for a miscount, and for
+no other reason. That changes no date:
 
     collar.txt is kept out: it or the group may be miscounted.
 
@@ -141,16 +144,16 @@ The timbers that aren't counted as right or wrong were left undated.
 
 | Building | Timbers | Right alone | Wrong alone | Right together | Wrong together |
 |-|-|-:|-:|-:|-:|
-| All sound | all 1,200 | 645 | 0 | 1,075 | 0 |
+| All sound | all 1,200 | 644 | 0 | 1,071 | 0 |
 | All from another forest | all 1,200 | 0 | 0 | 0 | 0 |
-| One missed a ring, 10 from its end | those 200 | 0 | 53 | 0 | 124 |
-| | the other 1,000 | 537 | 0 | 887 | 0 |
-| One missed a ring, 30 from its end | those 200 | 0 | 9 | 0 | 14 |
-| | the other 1,000 | 537 | 0 | 875 | 0 |
+| One missed a ring, 10 from its end | those 200 | 0 | 53 | 0 | 122 |
+| | the other 1,000 | 536 | 0 | 884 | 0 |
+| One missed a ring, 30 from its end | those 200 | 0 | 8 | 0 | 11 |
+| | the other 1,000 | 536 | 0 | 868 | 0 |
 | One missed a ring, 60 from its end | those 200 | 2 | 1 | 22 | 1 |
-| | the other 1,000 | 537 | 0 | 878 | 0 |
-| The longest missed one, 30 from its end | those 200 | 0 | 23 | 0 | 34 |
-| | the other 1,000 | 491 | 0 | 813 | 0 |
+| | the other 1,000 | 536 | 0 | 875 | 0 |
+| The longest missed one, 30 from its end | those 200 | 0 | 19 | 0 | 22 |
+| | the other 1,000 | 490 | 0 | 807 | 0 |
 
 So a group is no check on a miscount near a timber's end, and often dates such a timber where weak
 evidence would have left it undated. Chance dates are too rare to show in the table. In 3,000 sound
@@ -210,8 +213,8 @@ true one.
 - A year is given if it passes every test in the table of thresholds, and not otherwise. It has to be
   in the range, if there is one, and only years in the range count as near ties. A longer rival or a
   miscount counts wherever it lies.
-- When weak evidence, a tie, a longer rival or a miscount is blamed, that's true of the scores. "Weak"
-  speaks only of the year with the highest *t* in the range.
+- When weak evidence, a tie, a longer rival, a miscount or the outer rings' fit is blamed, that's true
+  of the scores. "Weak" speaks only of the year with the highest *t* in the range.
 - The report's table is made from the five highest *t*-values in the range, in order, with the earlier
   year first in a tie. A year that's given is the first of them.
 - A year's overlap and scores are the same with a range as without.
@@ -222,7 +225,9 @@ The formula that turns *r* into *t*, and the rounding to two places, are only te
 - Each timber is in exactly one group, and gets one answer.
 - In a dated group, any two dated members are as many years apart as their last rings are in the mean.
 - A member of a dated group is dated if its own best match in the range is the group's year for it,
-  and it passes the tests for a longer rival, a miscount and the old module. Otherwise it's undated.
+  and it passes the tests for a longer rival, a miscount, the outer rings' fit and the old module.
+  Otherwise it's undated.
+- No mean or member is dated to a year at which its own last 40 compared rings have *r* under 0.10.
 - A member of an undated group gets the answer that it gets alone, with the same range.
 - No member is dated outside the range. If a dated group puts one there, that's the reason it gets.
 

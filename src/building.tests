@@ -113,3 +113,17 @@ test "if the mean ends outside the range, each member gets its own answer in the
 
   expect dated >= 10
 }
+
+test "a mean whose outer rings don't fit is undated, and its members get their own answers" {
+  timbers: List<Timber> = [
+    Timber {
+      name: "two cores",
+      series: Series.detrend(stand_widths(1, 1, 1450, 250) + stand_widths(1, 2, 1450, 55)),
+    },
+    Timber { name: "sound", series: Series.detrend(stand_widths(1, 3, 1440, 240)) },
+  ]
+  [finding] = findings(timbers, chronology(reference_widths(1))) else panic("they make one group")
+  expect finding.mean.outcome is :ill_fitting(Match { year: 1505, .. })
+  expect finding.answers[0].outcome is :ill_fitting(Match { year: 1505, .. })
+  expect finding.answers[1].outcome is :dated(Match { year: 1440, .. })
+}

@@ -2,14 +2,20 @@
 import ./judging { Doubt, in_range, is_ranked, judge, judge_member, ranking }
 import ./legacy { Legacy }
 import ./series { Series }
-import ./sliding { Chronology, Match, can_be_scored, outer_r, slide }
+import ./sliding { Chronology, Match, can_be_scored, outer_correlation, outer_r, slide }
 import ./slips { Slip, find_slip, has_slip, is_slip }
 import ./years { YearRange, all_years, is_within }
+
+// A second core in a timber's file only adds years to the first one's match. So this many of the
+// overlap's outermost rings have to follow the reference by themselves, if only loosely.
+pub const outer_rings = 40
+const min_outer_r = 0.1
 
 pub type Outcome =
   | dated(best: Match)
   | undated(Doubt)
   | slipped(best: Match, slip: Slip)
+  | ill_fitting(best: Match)               // The outer rings don't follow the reference there.
   | disputed(best: Match, old_year: Int?)  // The old module gives another year, or none.
 
 pub data Finding { outcome: Outcome, ranked: List<Match> }
@@ -42,18 +48,23 @@ pub fn date(timber: Series, reference: Chronology, range: YearRange = all_years)
     }
   }
 
-  // A winner is only held back if its outer rings have slipped, or the old module differs.
+  // A winner is only held back if its outer rings have slipped or don't fit, or the old module
+  // differs.
   claim if result.outcome is :undated(doubt) {
     judge(slide(timber, reference), range) == :undated(doubt)
   }
 
-  claim if result.outcome is :slipped(best, _) | :disputed(best, _) {
+  claim if result.outcome is :slipped(best, _) | :ill_fitting(best) | :disputed(best, _) {
     judge(slide(timber, reference), range) == :dated(best)
   }
 
   claim if result.outcome is :slipped(best, slip) { find_slip(year: best.year) returned some(slip) }
   claim if result.outcome is :slipped(best, slip) {
     is_slip(timber, reference, best.year, slip.year, slip.rings)
+  }
+
+  claim if result.outcome is :ill_fitting(best) {
+    not outer_rings_fit(timber, reference, best.year)
   }
 
   claim if result.outcome is :disputed(best, year) { old_year returned year and year != best.year }
@@ -65,7 +76,10 @@ pub fn date(timber: Series, reference: Chronology, range: YearRange = all_years)
     slide(timber, reference).filter(found => is_within(found.year, range)),
   )
   claim is_ranked(result.ranked)
-  claim if result.outcome is :dated(best) | :slipped(best, _) | :disputed(best, _) {
+  claim if result.outcome is :dated(best)
+      | :slipped(best, _)
+      | :ill_fitting(best)
+      | :disputed(best, _) {
     result.ranked.first() == best
   }
 
@@ -105,6 +119,10 @@ pub fn date_member(
     best.year == group_year and is_slip(timber, reference, best.year, slip.year, slip.rings)
   }
 
+  claim if result is :ill_fitting(best) {
+    best.year == group_year and not outer_rings_fit(timber, reference, best.year)
+  }
+
   claim if result is :disputed(best, year) {
     best.year == group_year and old_year returned year and year != best.year
   }
@@ -119,6 +137,8 @@ pub fn date_member(
 // may have been published even if it's outside.
 fn confirm(timber: Series, reference: Chronology, best: Match) -> Outcome {
   if find_slip(timber, reference, best.year) is some(slip) { return :slipped(best, slip) }
+  outer_fit = outer_correlation(timber, reference, best.year, outer_rings)
+  if not (outer_fit is some(r) and r >= min_outer_r) { return :ill_fitting(best) }
   year = old_year(timber, reference)
   if year == best.year { :dated(best) } else { :disputed(best, year) }
 }

@@ -605,3 +605,57 @@ pub fn with_ill_fitting_member() -> Example {
       """,
   }
 }
+
+// The last 40 rings have an r of just over 0.10. Both files have a 0 next to an end.
+pub fn barely_fitting_beam() -> Example {
+  Example {
+    files: [
+      timber(
+        "beam.txt",
+        """
+          4.01 0.0 3.59 2.99 3.09 2.3 1.77 4.71 4.08 3.84 2.32 3.02 2.77 2.82 3.02 2.99 2.18 2.07
+          5.61 4.62 2.13 1.93 3.01 1.62 1.82 2.93 2.4 1.41 2.53 4.16 3.34 2.38 2.73 3.1 1.45 3.15
+          2.2 2.23 2.07 1.64 2.94 2.17 4.07 2.12 2.45 2.56 2.15 1.14 1.51 1.67 2.25 2.09 2.65 2.41
+          1.29 1.5 1.85 2.27 3.02 4.49 2.29 1.4 1.25 1.87 1.46 1.91 3.1 3.01 1.42 1.14 1.94 0.86
+          1.41 2.49 1.93 2.42 0.93 1.1 1.61 1.41 1.43 2.16 1.0 1.23 2.54 1.14 1.24 1.32 2.35 2.28
+          1.67 1.21 2.31 1.68 1.28 1.13 1.87 2.03 0.88 1.3 1.95 1.63 0.99 0.74 1.34 1.53 1.9 1.46
+          1.21 1.36 1.48 0.96 0.82 0.99 1.13 0.61 0.94 1.06 1.04 1.11 1.18 1.32 0.95 0.92 1.67 1.0
+          0.84 1.05 1.71 1.04 1.45 0.74 1.14 1.13 1.29 1.31 1.95 1.06 0.65 2.21 1.32 0.62 1.89 1.1
+          1.26 1.17 1.25 1.15 0.89 0.68
+          """,
+      ),
+      oak(
+        """
+          0.824 0.0 0.978 0.55 0.961 1.513 0.948 1.012 1.415 0.925 1.049 1.324 1.186 1.135 1.02
+          0.993 1.017 1.052 1.163 1.471 1.131 0.708 0.779 0.868 0.642 0.856 1.049 0.887 1.028 1.005
+          0.824 0.95 0.934 0.938 0.998 1.018 0.891 1.024 1.203 1.621 1.44 0.666 0.9 1.078 0.925
+          0.989 1.103 1.118 0.783 1.001 1.16 0.993 0.877 1.038 1.071 0.794 1.068 0.979 1.078 0.984
+          0.915 1.225 1.164 1.393 1.204 0.957 1.272 1.078 0.936 0.765 1.047 1.244 1.193 1.247 1.097
+          1.018 1.161 1.482 1.365 1.795 2.246 1.519 0.831 0.85 0.897 0.995 1.005 1.55 1.58 0.966
+          0.781 0.883 0.936 0.832 1.091 1.0 1.402 0.796 0.767 1.006 1.23 1.497 1.044 0.856 0.951
+          1.409 0.879 0.799 1.174 1.195 1.547 1.61 0.913 1.399 1.215 1.122 1.016 1.088 0.999 0.983
+          1.277 1.277 1.412 0.968 0.771 0.871 1.191 1.124 1.093 0.996 0.982 0.889 0.963 0.945 0.719
+          0.828 0.772 0.844 0.999 0.934 0.741 1.167 0.855 0.922 1.131 1.25 1.18 0.877 0.731 0.872
+          0.915 0.961 0.73 1.009 0.804 0.968 0.913 1.203 1.008 1.046 1.037 0.925 0.962 0.965 1.196
+          1.446 1.043 0.997 0.898 1.428 1.224 0.852 0.96 0.766 0.927 1.372 0.837 0.666 0.911 1.035
+          1.176 0.742 1.012 1.552 1.23 1.053 0.99 0.776 1.038 0.0 0.864
+          """,
+        first_year: 1330,
+      ),
+    ],
+    exit_code: 0,
+    report: """
+      Dated: the outermost measured ring grew in 1500.
+      The old module agrees.
+
+      Timber: 150 rings. Reference: 1330 to 1520.
+
+             year  overlap     r     t  rank t
+      best   1500      150  0.51  7.22    7.29
+      rival  1570      100  0.28  2.92    2.65
+      rival  1479      150  0.21  2.70    1.70
+      rival  1466      137  0.22  2.68    2.64
+      rival  1592       78  0.25  2.32    2.65
+      """,
+  }
+}

@@ -66,7 +66,7 @@ fn Group.grow(edit self, edit remaining: List<Timber>) {
           winner = (at, found)
         }
         :slipped(_, _) => miscounted.push(timber.name)
-        :undated(_) | :disputed(_, _) => {}
+        :undated(_) | :ill_fitting(_) | :disputed(_, _) => {}
       }
     }
 

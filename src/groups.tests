@@ -104,6 +104,17 @@ test "a miscounted timber is kept out, and isn't held against a later group" {
   expect names(groups) == ["a", "b"] and groups.map(group => group.kept_out) == [["b"], []]
 }
 
+test "a timber doesn't join where its outer rings don't fit, and isn't listed as kept out" {
+  timbers: List<Timber> = [
+    timber_of("a", stand_widths(1, 1, 1500, 200)),
+    timber_of("b", stand_widths(1, 2, 1450, 120) + stand_widths(1, 3, 1450, 40)),
+  ]
+  expect date(timbers[1].series, Chronology { first_year: 1301, series: timbers[0].series }).outcome
+    is :ill_fitting(Match { year: 1490, .. })
+  groups = form_groups(timbers)
+  expect names(groups) == ["a", "b"] and groups[0].kept_out.is_empty()
+}
+
 test "a timber doesn't join where the old module disagrees" {
   timbers: List<Timber> = [
     timber_of("a", stand_widths(1, 1, 1450, 100)),

@@ -540,3 +540,8 @@ test "a member of a dated group is undated if its outer rings don't fit" {
   example = examples.with_ill_fitting_member()
   expect run_with(write_files(example.files)) == (example.exit_code, "{example.report}\n")
 }
+
+test "a beam whose outer rings only just fit keeps its date" {
+  example = examples.barely_fitting_beam()
+  expect run_with(write_files(example.files)) == (example.exit_code, "{example.report}\n")
+}

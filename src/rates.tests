@@ -69,21 +69,21 @@ fn measure(flaw: Flaw) -> ([Int; 4], [Int; 4]) {
 
 test "sound timbers and strangers are dated just as often as README.md says" {
   set_time_limit(120s)
-  (flaw, row) = each((Flaw.sound, [645, 0, 1075, 0]), (Flaw.other_forest, [0, 0, 0, 0]))
+  (flaw, row) = each((Flaw.sound, [644, 0, 1071, 0]), (Flaw.other_forest, [0, 0, 0, 0]))
   expect measure(flaw).1 == row
 }
 
 test "a building with one miscounted timber is dated just as often as README.md says" {
   set_time_limit(120s)
   (rings_beyond, miscounted, rest) = each(
-    (10, [0, 53, 0, 124], [537, 0, 887, 0]),
-    (30, [0, 9, 0, 14], [537, 0, 875, 0]),
-    (60, [2, 1, 22, 1], [537, 0, 878, 0]),
+    (10, [0, 53, 0, 122], [536, 0, 884, 0]),
+    (30, [0, 8, 0, 11], [536, 0, 868, 0]),
+    (60, [2, 1, 22, 1], [536, 0, 875, 0]),
   )
   expect measure(:ring_missed(rings_beyond)) == (miscounted, rest)
 }
 
 test "so is a building whose longest timber is the miscounted one" {
   set_time_limit(120s)
-  expect measure(:ring_missed_in_longest(30)) == ([0, 23, 0, 34], [491, 0, 813, 0])
+  expect measure(:ring_missed_in_longest(30)) == ([0, 19, 0, 22], [490, 0, 807, 0])
 }

@@ -1,7 +1,7 @@
 // Words a finding for the dater.
 import unicode
 import ./building { Answer, GroupFinding }
-import ./dating { Finding, Outcome }
+import ./dating { Finding, Outcome, outer_rings }
 import ./judging { Doubt, min_rank_t, min_t, near_tie_percent }
 import ./series { Series }
 import ./sliding { Chronology, Match, min_overlap }
@@ -91,6 +91,9 @@ fn conclusion(outcome: Outcome) -> Text {
     :undated(doubt) => "Undated: {reason(doubt)}"
     :slipped(best, slip) => "Undated: a ring may have been missed or counted twice.\n"
       + "The best match is {best.year}, but the last {slip.rings} rings compared fit {slip.year} better."
+    :ill_fitting(best) => "Undated: the outer rings don't fit.\n"
+      + "The best match is {best.year}, "
+      + "but the last {outer_rings} rings compared don't follow the reference there."
     :disputed(best, old_year) => "Undated: the old module disagrees.\n"
       + "The best match is {best.year}, but the old module gives "
       + if old_year is some(year) { "{year}." } else { "no year." }

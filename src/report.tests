@@ -79,6 +79,7 @@ test "an undated timber has no such line, though its best match runs past the en
     :undated(:near_tie(best, rival)),
     :undated(:longer_rival(best, rival)),
     :slipped(best, Slip { rings: 25, year: 1451 }),
+    :ill_fitting(best),
     :disputed(best, 1449),
   )
   expect not report_lines(outcome, 1440).any(line => line.contains("Unchecked"))

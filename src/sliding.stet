@@ -141,6 +141,18 @@ pub spec fn outer_r(timber: Series, reference: Chronology, year: Int, rings: Int
   pearson_if_any(xs[xs.size - rings..], ys[ys.size - rings..])
 }
 
+pub fn outer_correlation(timber: Series, reference: Chronology, year: Int, rings: Size) -> F64? {
+  claim identical(result, outer_r(timber, reference, year, rings))
+
+  overlap = overlap_at(timber, reference, year)
+  if overlap.size < rings { return none }
+  inner = overlap.size - rings
+  correlation(
+    timber.indices[overlap.in_timber + inner..][..rings],
+    reference.series.indices[overlap.in_reference + inner..][..rings],
+  )
+}
+
 // The t-value of the outer `rings` shared rings, if there are that many and both sides vary.
 pub spec fn outer_t(timber: Series, reference: Chronology, year: Int, rings: Int) -> F64? {
   opaque
