@@ -23,7 +23,7 @@ Building needs cargo. Keep the folder out/ together, since the Rust half is in i
 
 With samples/stranger.txt, a beam from another forest, it says `Undated: the evidence is weak.`
 
-- **The timber's file** has one width on each line, from the innermost ring outward.
+- **The timber's file** holds one core, with one width on each line, from the innermost ring outward.
 - **The reference's file** has a year and a width (or a ring index) on each line, for consecutive
   years. 1 BC is year 0, and 2 BC is -1.
 - Widths can be in any unit, and an absent ring is 0.
@@ -63,11 +63,11 @@ is printed as the reason.
 | *r* of 0.10 over the last 40 rings compared | A second core in the file adds years to the first one's match. So the overlap's outermost 40 rings have to follow the reference by themselves. If their *r* is lower, or either detrended series doesn't vary there, "the outer rings don't fit". |
 | The same year from the old module | The lab's published dates have to stand. It has the same widths and statistic, so it's no second opinion on a miscount or a chance match. |
 
-**A date is evidence, and not a certainty.** Of unrelated made-up timbers, 6 in 5,000 got a date by
-chance against a 400-year reference, and 9 in 1,000 against 12,000 years, so use a reference that's
+**A date is evidence, and not a certainty.** Of unrelated made-up timbers, 9 in 5,000 got a date by
+chance against a 400-year reference, and 7 in 1,000 against 12,000 years, so use a reference that's
 no longer than it needs to be. Freak rings add to that. Of 1,000 unrelated timbers of 55 rings,
-against 1,000 years, 7 got a date when a tenfold ring in each series lined up, and 82 when two did.
-That rose to 252 when the two lay in a part of the reference that varied half as much as the rest.
+against 1,000 years, 3 got a date when a tenfold ring in each series lined up, and 86 when two did.
+That rose to 307 when the two lay in a part of the reference that varied half as much as the rest.
 
 **A miscount can still give a wrong date,** the more often the fewer rings lie beyond it, and the
 noisier the timber is. These are the wrong dates given to 300 made-up timbers of 150 rings, in which
@@ -79,7 +79,7 @@ the tree's own noise counts for about as much as the weather (a noise of 0.2 in 
 | 3 | 263 | 58 | 4 |
 | 11 | 287 | 172 | 34 |
 
-A miscount of more than 10 rings isn't looked for: with 20 lost 100 from the end of 320, half of 300
+A miscount of more than 10 rings isn't looked for: with 20 lost 100 from the end of 320, 80 of 300
 timbers got a wrong date. One in rings that lie past the end of the reference can't be seen, so a date
 that's later than the reference's last year has this line after "The old module agrees.":
 
@@ -91,6 +91,22 @@ reference's start, where a miscount can't move the date.
 The check also withholds a few sound dates: 8 in 65,536 timbers with half the table's noise, 9 in
 3,000 with that noise, and 30 in 3,000 with half as much again. A longer rival that was convincing by
 chance withheld another 9 of the 65,536.
+
+**A second core can still give a wrong date.** A file holds one core, and can't show where a core
+ends. A second one makes the date late by its own length, unless a check withholds it. Each column is
+300 made-up timbers of 150 rings, with a noise of 0.2, followed by another core of their outer rings:
+
+| Rings in the second core | 10 | 20 | 30 | 40 | 60 | 100 |
+|-|-:|-:|-:|-:|-:|-:|
+| Still given a wrong date | 266 | 236 | 151 | 95 | 87 | 61 |
+| Undated because the outer rings don't fit | 7 | 26 | 85 | 132 | 128 | 85 |
+
+A short second core leaves enough true rings among the last 40, and a long one often reaches 0.10 by
+chance. Rings past the reference's end aren't compared, so a core there can't be seen.
+
+**That rule costs a few sound dates.** Of 3,000 sound timbers of 150 rings, with a noise of 0.2, it
+withheld none, and 2,991 were dated. With a noise of 0.3, it withheld 6, and 2,577 were dated. In the
+sound buildings below, it cost 1 of 645 dates alone, and 4 of 1,075 together.
 
 ## Dating a building's timbers together
 Name two or more timbers, in any order, and then the reference. Each of these is too weak alone:
@@ -259,7 +275,8 @@ file into lines, reading a width from one, accepting a good file, and which line
 - The Rust module, and which stretch of rings a miscount's message names if several fit.
 
 The tests compare every score, and the miscount check, with a plain version that shares no code with
-them. They hold the examples above to their whole output, and both tables of rates to their counts.
+them. They hold the examples above to their whole output, and the three tables of rates to their
+counts, as well as the sound dates that the outer rings' fit costs 3,000 timbers.
 They run old and new on hundreds of made-up timbers whose years are known. They run the built program
 on 5,000 rings against 14,000 years, which takes under a second, and on 100 timbers of about 200 rings
 together, which takes a few seconds. The time to form groups grows with the square of the number of

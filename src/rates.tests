@@ -1,9 +1,10 @@
-// Measures README.md's rates of right and wrong dates for a building's timbers, alone and together.
+// Measures README.md's rates of right and wrong dates for a building's timbers, alone and together,
+// and what the rule for outer rings catches and costs.
 import random
 import ./building { date_group }
 import ./dating { Outcome, date }
 import ./groups { Timber, form_groups }
-import ./made_up { chronology, reference_widths, stand_widths }
+import ./made_up { chronology, reference_widths, stand_widths, timber_widths }
 import ./series { Series }
 
 const buildings = 200
@@ -86,4 +87,41 @@ test "a building with one miscounted timber is dated just as often as README.md 
 test "so is a building whose longest timber is the miscounted one" {
   set_time_limit(120s)
   expect measure(:ring_missed_in_longest(30)) == ([0, 19, 0, 22], [490, 0, 807, 0])
+}
+
+test "a second core gets a wrong date, or is caught, just as often as README.md says" {
+  set_time_limit(120s)
+  (second, expected) = each(
+    (10, [266, 7]),
+    (20, [236, 26]),
+    (30, [151, 85]),
+    (40, [95, 132]),
+    (60, [87, 128]),
+    (100, [61, 85]),
+  )
+
+  var wrong = 0, caught = 0
+  for forest in 0..300 {
+    widths =
+      timber_widths(forest, 1450, 150, noise: 0.2) + timber_widths(forest, 1450, second, noise: 0.2)
+    outcome = date(Series.detrend(widths), chronology(reference_widths(forest))).outcome
+    if outcome is :dated(best) and best.year != 1450 { wrong += 1 }
+    if outcome is :ill_fitting(_) { caught += 1 }
+  }
+
+  expect [wrong, caught] == expected
+}
+
+test "sound timbers lose their dates to their outer rings just as often as README.md says" {
+  set_time_limit(120s)
+  (noise, expected) = each((0.2, [2991, 0]), (0.3, [2577, 6]))
+  var kept = 0, lost = 0
+  for forest in 0..3000 {
+    timber = Series.detrend(timber_widths(forest, 1450, 150, noise))
+    outcome = date(timber, chronology(reference_widths(forest))).outcome
+    if outcome is :dated(best) and best.year == 1450 { kept += 1 }
+    if outcome is :ill_fitting(_) { lost += 1 }
+  }
+
+  expect [kept, lost] == expected
 }
