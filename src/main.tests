@@ -545,3 +545,22 @@ test "a beam whose outer rings only just fit keeps its date" {
   example = examples.barely_fitting_beam()
   expect run_with(write_files(example.files)) == (example.exit_code, "{example.report}\n")
 }
+
+fn zeros_in(first_year: Int, last_year: Int) -> List<Text> {
+  List.filled_by(last_year - first_year + 1, at => "{first_year + at} 0")
+}
+
+test "the sample beam's outer rings are refused if zeros pad the start of both files" {
+  beam = List<Text>.filled(200, "0") + lines_of(sample_beam).last_items(each(60, 22))
+  expect run_on(beam, zeros_in(1170, 1369) + lines_of(sample_reference)) == 2
+  expect Stdout.out.is_empty()
+  expect Log.lines == ["ringdate: beam.txt: line 1: the first width can't be 0. Remove the padding"]
+}
+
+test "a reference that's padded at both ends is refused for its first width" {
+  lines = lines_of(sample_reference)
+  reference = lines[..1] + ["", "1369 0.00 # empty"] + lines[1..] + ["1530 0"]
+  expect run_on(lines_of(sample_beam), reference) == 2 and Stdout.out.is_empty()
+  expect Log.lines
+    == ["ringdate: reference.txt: line 3: the first width can't be 0. Remove the padding"]
+}
