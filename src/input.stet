@@ -25,6 +25,9 @@ pub fn parse_timber(text: Str) -> List<Width> {
 
   claim if succeeds { has_no_gap(numbered_lines(text)) }
 
+  // The timber starts with a ring that grew, so no padding before it counts as evidence.
+  claim if succeeds { result.first() is some(width) and width > 0.0 }
+
   // The ring that gets the date is neither padding nor an end mark.
   claim if succeeds { result.last() is some(width) and width > 0.0 }
   claim if succeeds {
@@ -86,6 +89,9 @@ spec fn has_width_before(lines: [Line], at: Size) -> Bool {
 
 // A year and its width on each line, for consecutive years.
 pub fn parse_reference(text: Str) -> Reference {
+  // The reference starts with a ring that grew, so no padding before it counts as evidence.
+  claim if succeeds { result.widths.first() is some(width) and width > 0.0 }
+
   var first_year: i32? = none, widths = List<Width>()
   for line in numbered_lines(text) {
     words = line.words()
