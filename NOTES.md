@@ -52,7 +52,7 @@
 - Files are UTF-8. A file with no widths, or a year that doesn't fit in 32 bits, is bad input.
 - White space means spaces and tabs. A line with only a no-break space, or the like, is bad input
   wherever it is.
-- If a file has several bad lines, the first is named. The last width is only judged if there are none.
+- If a file has several bad lines, the first is named.
 - A width that's too small for a 64-bit float, such as 1e-999, counts as 0.
 - A line, and so a comment, ends at LF, CR LF, a lone CR or any other of Unicode's line ends.
 - A member's "own best match" is the first row of the table that it would get alone. A member with no

@@ -32,9 +32,13 @@ With samples/stranger.txt, a beam from another forest, it says `Undated: the evi
 - A blank line between a timber's first and last widths is refused, since an empty cell looks the
   same. Write 0 for an absent ring, or `#` to group rings. Other blank lines are ignored, as are all
   those in a reference.
+- A first width of 0 is refused, however that's written, in a timber or a reference. Zeros that pad
+  both files would match each other, and would get a short timber past the 50-ring minimum.
 - A timber's last width is refused if it's 0, however that's written, or exactly `999`, since padding
   or the Tucson format's end mark would make the date late. Remove it, or write `999.0` for a ring
-  that really is so wide. Anywhere else, and in a reference, 0 and 999 are rings.
+  that really is so wide. Anywhere else, 0 and 999 are rings.
+- A refusal names the file and the line. A file's ends are judged only if it has no other bad line,
+  and its first width before its last.
 
 A ring that left no line in the file can't be noticed in reading it. Only the miscount check below
 can find that, and it often doesn't.
@@ -255,7 +259,7 @@ all 120 orders of five timbers with ties. It rests on sorting the names, and the
 **Proved** of a timber's file that's accepted:
 - Its rings are the lines that hold a width, in order. Every other line between the first and the
   last of them is a comment whose `#` stands alone.
-- The last width isn't 0, and isn't written exactly as `999`.
+- Neither the first width nor the last is 0, and the last isn't written exactly as `999`.
 
 That says nothing of the lines before the first width or after the last. So it's only tested that an
 unreadable outermost ring, such as `1,25`, is refused and not skipped. Also only tested: splitting a

@@ -8,6 +8,7 @@ pub type Problem =
   | not_a_width
   | unclear_comment
   | blank_among_widths
+  | padded_start
   | padding_or_end_mark
   | not_a_year_and_width
   | out_of_sequence(year: Int, expected: Int)
@@ -61,6 +62,11 @@ pub fn parse_timber(text: Str) -> List<Width> {
   }
 
   last_line = lines[outermost else fail BadInput.no_rings]
+  if widths.first() == 0.0 {
+    first_line = lines.first_where(line => line.width() is not none) else panic("a width was read")
+    fail first_line.error(:padded_start)
+  }
+
   if widths.last() == 0.0 or last_line.words() == [tucson_end_mark] {
     fail last_line.error(:padding_or_end_mark)
   }
@@ -92,11 +98,10 @@ pub fn parse_reference(text: Str) -> Reference {
   // The reference starts with a ring that grew, so no padding before it counts as evidence.
   claim if succeeds { result.widths.first() is some(width) and width > 0.0 }
 
+  lines = numbered_lines(text).filter(line => not line.words().is_empty())
   var first_year: i32? = none, widths = List<Width>()
-  for line in numbered_lines(text) {
-    words = line.words()
-    if words.is_empty() { continue }
-    (year, width) = parse_dated_width(words) else fail line.error(:not_a_year_and_width)
+  for line in lines {
+    (year, width) = parse_dated_width(line.words()) else fail line.error(:not_a_year_and_width)
     if first_year is some(first) {
       expected = Int(first) + widths.size
       if year != expected { fail line.error(:out_of_sequence(year, expected)) }
@@ -107,6 +112,7 @@ pub fn parse_reference(text: Str) -> Reference {
     widths.push(width)
   }
 
+  if widths.first() == 0.0 { fail lines[0].error(:padded_start) }
   Reference { first_year: first_year else fail BadInput.no_rings, widths }
 }
 
@@ -166,6 +172,8 @@ pub BadInput is Shown {
         advice: LogLine = "Write 0 for an absent ring, or # to group rings"
         "line {number}: a blank line among the widths may be a lost ring. {advice}"
       }
+      :bad_line(number, :padded_start) =>
+        "line {number}: the first width can't be 0. Remove the padding"
       :bad_line(number, :padding_or_end_mark) => {
         advice: LogLine =
           "Remove the padding or the end mark, or write 999.0 for a ring that really is so wide"

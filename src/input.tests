@@ -9,7 +9,10 @@ test "a timber's line has to be one width" {
 test "widths read back as they were written" (first: Width, rest: List<Width>) {
   widths = [first] + rest
   timber = widths.map(width => "{width}").join("\n")
-  if widths.last() == 0.0 or widths.last() == 999.0 {
+  if first == 0.0 {
+    expect parse_timber(timber) fails BadInput.bad_line(1, :padded_start)
+    expect parse_timber("1.5\n{timber}\n1.5") == [1.5] + widths + [1.5]
+  } else if widths.last() == 0.0 or widths.last() == 999.0 {
     expect parse_timber(timber) fails BadInput.bad_line(widths.size, :padding_or_end_mark)
     expect parse_timber("{timber}\n1.5") == widths + [1.5]
   } else {
@@ -49,15 +52,15 @@ fn Entry.written(self) -> Text {
 
 test "every ring is read, however the lines end" (first: Entry, rest: List<Entry>) {
   entries = [first] + rest
-  var timber = "", reference = ""
+  var timber = "1.5\n", reference = "-1 1.5\n"  // A drawn width may be unfit to come first.
   for year, entry in entries {
     timber.add(entry.written())
     reference.add("{year} {entry.written()}")
   }
 
-  widths = entries.map(entry => entry.width)
+  widths = [1.5] + entries.map(entry => entry.width)
   expect parse_timber("{timber}1.5") == widths + [1.5]  // A drawn width may be unfit to come last.
-  expect parse_reference(reference) == Reference { first_year: 0, widths }
+  expect parse_reference(reference) == Reference { first_year: -1, widths }
 }
 
 test "each line end counts once in a bad line's number" {
@@ -147,10 +150,37 @@ test "a last width is refused just if it's 0 or a bare 999, whatever follows it"
   }
 }
 
+test "a first width is refused just if it's 0, whatever comes before it" {
+  number = each(0, 1, 999)
+  word = each_spelling(number)
+  heading = each("# oak\n\n", "\u{feff}\r\n#7\r")
+  timber = "{heading}{word} # pith\n1.5"
+  reference = "{heading}1200 {word}\n1201 1.5"
+  if number == 0 {
+    expect parse_timber(timber) fails BadInput.bad_line(3, :padded_start)
+    expect parse_reference(reference) fails BadInput.bad_line(3, :padded_start)
+  } else {
+    expect parse_timber(timber) == [F64(number), 1.5]
+    expect parse_reference(reference).widths == [F64(number), 1.5]
+  }
+}
+
+expect parse_timber("1e-999\n1.5") fails BadInput.bad_line(1, :padded_start)
+
+test "any other bad line is named before the first width, and that before the last" {
+  expect parse_timber("0\n1\nwide") fails BadInput.bad_line(3, :not_a_width)
+  expect parse_timber("0\n\n1") fails BadInput.bad_line(2, :blank_among_widths)
+  expect parse_timber("0\n1\n#N/A") fails BadInput.bad_line(3, :unclear_comment)
+  expect parse_timber(each("0", "0\n1\n0", "0\n1\n999")) fails BadInput.bad_line(1, :padded_start)
+  expect parse_reference("1 0\n2 0\nwide") fails BadInput.bad_line(3, :not_a_year_and_width)
+  expect parse_reference("1 0\n3 0") fails BadInput.bad_line(2, :out_of_sequence(3, 2))
+  expect parse_reference(each("1 0", "1 0\n2 1\n3 0")) fails BadInput.bad_line(1, :padded_start)
+}
+
 test "a 0 or a 999 is a ring anywhere else, and at a reference's end" {
   number = each(0, 999)
   word = each_spelling(number)
-  expect parse_timber("{word}\n{word}\n1.5") == [F64(number), F64(number), 1.5]
+  expect parse_timber("1.5\n{word}\n{word}\n1.5") == [1.5, F64(number), F64(number), 1.5]
   expect parse_reference("1200 1.5\n1201 {word}").widths == [1.5, F64(number)]
 }
 
