@@ -564,3 +564,12 @@ test "a reference that's padded at both ends is refused for its first width" {
   expect Log.lines
     == ["ringdate: reference.txt: line 3: the first width can't be 0. Remove the padding"]
 }
+
+test "a reference is refused if zeros pad its end, where they would hide the Unchecked warning" {
+  var beam = lines_of(sample_beam)
+  beam.remove(74)
+  expect run_on(beam, reference_until(1465) + zeros_in(1466, 1529) + ["# end"]) == 2
+  expect Stdout.out.is_empty()
+  expect Log.lines
+    == ["ringdate: reference.txt: line 161: the last width can't be 0. Remove the padding"]
+}
