@@ -98,6 +98,9 @@ pub fn parse_reference(text: Str) -> Reference {
   // The reference starts with a ring that grew, so no padding before it counts as evidence.
   claim if succeeds { result.widths.first() is some(width) and width > 0.0 }
 
+  // It ends with one too, so no ring counts as checked against padding after it.
+  claim if succeeds { result.widths.last() is some(width) and width > 0.0 }
+
   lines = numbered_lines(text).filter(line => not line.words().is_empty())
   var first_year: i32? = none, widths = List<Width>()
   for line in lines {
