@@ -32,6 +32,7 @@
 10. No timber is dated to a year outside my range.
 11. A year's overlap and scores are the same with a range as without.
 12. No timber or mean is dated to a year at which its last 40 compared rings have r under 0.10.
+13. No accepted file begins or ends with a width of 0.
 
 ## Other rules
 - The command runs the old dating before it gives a date, and leaves the timber undated if they differ.

@@ -36,12 +36,15 @@ With samples/stranger.txt, a beam from another forest, it says `Undated: the evi
   both files would match each other, and would get a short timber past the 50-ring minimum.
 - A timber's last width is refused if it's 0, however that's written, or exactly `999`, since padding
   or the Tucson format's end mark would make the date late. Remove it, or write `999.0` for a ring
-  that really is so wide. Anywhere else, 0 and 999 are rings.
+  that really is so wide.
+- A reference's last width of 0 is refused too, since padding there would hide the "Unchecked" warning
+  below. Its 999 is a ring. So is a 0 or a 999 anywhere else, in either file.
 - A refusal names the file and the line. A file's ends are judged only if it has no other bad line,
   and its first width before its last.
 
 A ring that left no line in the file can't be noticed in reading it. Only the miscount check below
-can find that, and it often doesn't.
+can find that, and it often doesn't. Padding with a value other than 0, or a run of zeros inside both
+files, is read as rings, and can still give a wrong date.
 
 The exit code is 0 for a date, 1 for an undated timber, 2 for bad input, 3 if the output was lost,
 and 4 if the old detrending returned an impossible series. Several timbers give 0 only if every one
@@ -265,6 +268,8 @@ That says nothing of the lines before the first width or after the last. So it's
 unreadable outermost ring, such as `1,25`, is refused and not skipped. Also only tested: splitting a
 file into lines, reading a width from one, accepting a good file, and which line a refusal names.
 
+**Proved** of a reference that's accepted: neither the first nor the last width that was read is 0.
+
 **Checked on every run,** with a proof that the check can't be skipped:
 - The old detrending returned one index for each ring, which is the exact index rounded to the
   nearest whole number. The formula for the exact index is only tested, against whole-number
@@ -273,7 +278,7 @@ file into lines, reading a width from one, accepting a good file, and which line
   of a group, it's given that timber's own widths, as it would be alone.
 
 **Only tested,** though every date that you see depends on it:
-- Reading the reference, `--from` and `--to`.
+- The rest of reading the reference, and reading `--from` and `--to`.
 - Handing the right widths, names and range to the proved code, and printing its answers: the years,
   the wording, the count of unchecked rings and the exit code.
 - The Rust module, and which stretch of rings a miscount's message names if several fit.

@@ -9,6 +9,7 @@ pub type Problem =
   | unclear_comment
   | blank_among_widths
   | padded_start
+  | padded_reference_end
   | padding_or_end_mark
   | not_a_year_and_width
   | out_of_sequence(year: Int, expected: Int)
@@ -116,6 +117,7 @@ pub fn parse_reference(text: Str) -> Reference {
   }
 
   if widths.first() == 0.0 { fail lines[0].error(:padded_start) }
+  if widths.last() == 0.0 { fail lines[lines.size - 1].error(:padded_reference_end) }
   Reference { first_year: first_year else fail BadInput.no_rings, widths }
 }
 
@@ -177,6 +179,8 @@ pub BadInput is Shown {
       }
       :bad_line(number, :padded_start) =>
         "line {number}: the first width can't be 0. Remove the padding"
+      :bad_line(number, :padded_reference_end) =>
+        "line {number}: the last width can't be 0. Remove the padding"
       :bad_line(number, :padding_or_end_mark) => {
         advice: LogLine =
           "Remove the padding or the end mark, or write 999.0 for a ring that really is so wide"

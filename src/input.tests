@@ -52,15 +52,15 @@ fn Entry.written(self) -> Text {
 
 test "every ring is read, however the lines end" (first: Entry, rest: List<Entry>) {
   entries = [first] + rest
-  var timber = "1.5\n", reference = "-1 1.5\n"  // A drawn width may be unfit to come first.
+  var timber = "1.5\n", reference = "-1 1.5\n"  // A drawn width may be unfit for an end.
   for year, entry in entries {
     timber.add(entry.written())
     reference.add("{year} {entry.written()}")
   }
 
-  widths = [1.5] + entries.map(entry => entry.width)
-  expect parse_timber("{timber}1.5") == widths + [1.5]  // A drawn width may be unfit to come last.
-  expect parse_reference(reference) == Reference { first_year: -1, widths }
+  widths = [1.5] + entries.map(entry => entry.width) + [1.5]
+  expect parse_timber("{timber}1.5") == widths
+  expect parse_reference("{reference}{entries.size} 1.5") == Reference { first_year: -1, widths }
 }
 
 test "each line end counts once in a bad line's number" {
@@ -177,11 +177,22 @@ test "any other bad line is named before the first width, and that before the la
   expect parse_reference(each("1 0", "1 0\n2 1\n3 0")) fails BadInput.bad_line(1, :padded_start)
 }
 
-test "a 0 or a 999 is a ring anywhere else, and at a reference's end" {
+test "a reference's last width is refused just if it's 0, whatever follows it" {
+  number = each(0, 1, 999)
+  word = each_spelling(number)
+  reference = "1200 1.5\n\n1201 {word}{each("", "\t\r\n", "#end", " # 7\n\n# end\n \n")}"
+  if number == 0 {
+    expect parse_reference(reference) fails BadInput.bad_line(3, :padded_reference_end)
+  } else {
+    expect parse_reference(reference).widths == [1.5, F64(number)]
+  }
+}
+
+test "a 0 or a 999 is a ring anywhere else" {
   number = each(0, 999)
   word = each_spelling(number)
   expect parse_timber("1.5\n{word}\n{word}\n1.5") == [1.5, F64(number), F64(number), 1.5]
-  expect parse_reference("1200 1.5\n1201 {word}").widths == [1.5, F64(number)]
+  expect parse_reference("1200 1.5\n1201 {word}\n1202 1.5").widths == [1.5, F64(number), 1.5]
 }
 
 test "a reference may have blank lines anywhere" {
