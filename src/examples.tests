@@ -659,3 +659,41 @@ pub fn barely_fitting_beam() -> Example {
       """,
   }
 }
+
+// A joist from 1500 that's too weak to date alone.
+pub fn weak_joist() -> List<(Text, Text)> {
+  [
+    timber(
+      "joist.txt",
+      """
+        2.68 2.35 5.45 2.31 3.46 1.54 3.45 1.98 5.7 1.76 9.89 3.59 1.48 2.16 2.09 3.44 3.25 7.4 3.45
+        3.07 4.66 3.03 1.49 2.14 4.48 2.23 2.86 2.22 2.39 2.46 6.08 2.93 0.95 2.67 2.72 1.35 3.03
+        3.68 2.32 1.91 3.83 4.22 1.77 2.47 3.16 2.15 2.37 0.76 3.45 3.08 2.31 1.61 1.06 1.81 2.73
+        1.71 2.13 3.62 3.14 2.16 0.96 0.89 1.4 2.25 2.36 1.5 2.19 2.13 2.15 2.09 1.95 1.06 1.87 2.81
+        1.97 1.75 1.65 1.81 1.8 2.15
+        """,
+    ),
+    oak(
+      """
+        0.968 1.261 0.943 0.907 0.976 0.831 1.363 1.124 1.13 0.759 0.798 1.234 0.926 0.844 0.72
+        0.884 1.193 0.917 0.901 0.989 1.291 0.741 0.848 0.839 0.589 0.955 0.967 0.992 1.035 1.353
+        1.031 0.853 0.992 0.918 0.968 1.039 1.081 1.029 0.874 1.343 0.667 0.713 0.921 1.055 0.942
+        1.264 1.501 1.007 1.039 0.993 1.032 0.973 1.152 1.319 0.85 1.011 0.963 0.981 1.183 0.904
+        0.835 1.029 1.23 1.34 1.136 1.22 1.156 1.024 1.236 0.881 0.885 0.941 1.035 1.021 0.897 0.939
+        0.926 0.911 1.189 1.05 0.727 0.791 0.868 1.07 0.94 1.059 1.028 0.872 0.992 1.216 1.184 1.098
+        0.794 1.146 1.641 0.997 0.773 0.941 1.029 0.954 0.595 0.66 0.802 1.02 0.807 0.97 1.089 0.91
+        0.93 1.01 1.087 1.041 0.966 1.154 0.836 1.109 1.229 0.835 0.67 0.763 0.622 0.759 1.142 0.945
+        0.781 1.0 1.211 1.862 1.031 0.638 0.869 1.033 0.77 0.965 0.906 0.729 1.124 0.912 0.982 1.227
+        1.029 1.133 0.879 0.715 0.789 0.881 1.108 0.789 0.805 0.905 1.072 1.088 0.837 0.714 1.114
+        1.151 1.019 1.131 1.372 0.845 1.02 1.399 1.579 0.994 1.18 1.52 0.939 0.78 0.829 0.979 1.188
+        1.355 1.092 0.834 0.686 0.788 0.655 0.907 1.237 1.354 0.728 0.862 0.831 0.927 1.06 1.385
+        1.458 1.05 1.025 1.276 1.032 0.693 1.062 1.137 1.197 0.933 1.105 1.485 1.057 1.164 1.004
+        0.928 1.153 1.03 0.963 1.258 1.149 1.341 1.082 0.94 1.007 0.938 0.948 0.941 0.884 1.087 0.73
+        0.859 0.92 1.222 1.178 1.287 0.911 0.942 0.728 0.737 1.01 0.906 1.181 1.307 0.837 0.771
+        1.022 0.823 1.037 0.86 0.784 0.858 0.753 1.304 0.868 0.898 0.82 0.743 0.926 0.851 1.073
+        1.169 0.721 0.869 0.913 0.942 1.053 1.352 1.054 0.842 0.739 0.748 0.792 0.804
+        """,
+      first_year: 1300,
+    ),
+  ]
+}

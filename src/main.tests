@@ -573,3 +573,11 @@ test "a reference is refused if zeros pad its end, where they would hide the Unc
   expect Log.lines
     == ["ringdate: reference.txt: line 161: the last width can't be 0. Remove the padding"]
 }
+
+test "a joist that's too weak alone is refused along with a copy, however that's written" {
+  files = examples.weak_joist()
+  expect run_with(write_files(files)).1.starts_with("Undated: the evidence is weak.")
+  Fs.files["copy.txt"] = "# the joist again\n{files[0].1.replace("\n", "0\n")}".into_bytes()
+  expect run_with(["joist.txt", "copy.txt", "oak.txt"]) == (2, "")
+  expect Log.lines == ["ringdate: copy.txt and joist.txt: their widths are the same"]
+}
