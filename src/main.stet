@@ -68,6 +68,13 @@ fn in_name_order(files: [cli.File]) -> List<cli.File> {
   sorted
 }
 
+// No timber counts twice in a report, whose groups have each of these timbers just once.
+claim before form_groups(timbers) {
+  every later in 0..timbers.size {
+    every earlier in 0..later { timbers[earlier].series.widths != timbers[later].series.widths }
+  }
+}
+
 fn run(options: Options) -> Status {
   files = in_name_order(options.timbers)
   widths = files.map(file => read_file(file, input.parse_timber))
