@@ -33,6 +33,7 @@
 11. A year's overlap and scores are the same with a range as without.
 12. No timber or mean is dated to a year at which its last 40 compared rings have r under 0.10.
 13. No accepted file begins or ends with a width of 0.
+14. No two timbers in a report have the same widths.
 
 ## Other rules
 - The command runs the old dating before it gives a date, and leaves the timber undated if they differ.
@@ -59,7 +60,10 @@
 - A member's "own best match" is the first row of the table that it would get alone. A member with no
   such row is undated because there's too little to compare, even in a dated group, unless that puts
   it outside the range.
-- A timber's name is given twice only if it's spelled the same. `a.txt` and `./a.txt` are two timbers.
+- A timber's name is given twice only if it's spelled the same. `a.txt` and `./a.txt` are refused as
+  copies instead.
+- The first pair of copies is the first name that has a copy, with the first of its copies. So a and d
+  come before b and c. Copies are refused before anything is detrended.
 - A repeated name is refused before any file is read. Then the timbers are read in byte order of their
   names, and the reference last, and the first bad file is named.
 - An impossible series for a group's mean exits with 4, and names the group's first timber.

@@ -136,6 +136,11 @@ Name two or more timbers, in any order, and then the reference. Each of these is
     samples/barn/brace.txt: rings 1 to 72, joined at t = 9.80. Dated 1452.
     samples/barn/tie.txt: rings 28 to 107, joined at t = 9.01. Dated 1487.
 
+**Copies.** Two timbers with the same widths in the same order, compared as numbers, are bad input,
+and both are named. That's judged once every file has been read without fault. Of several such pairs,
+the first in byte order of names is given. A copy that was trimmed or rescaled counts as another
+timber, so naming one can still give a wrong date.
+
 **Groups.** The longest timber that isn't in a group starts one. Each remaining timber is tried
 against the group's mean as if that were a reference, by all the rules above. Of those that pass, the
 one with the highest *t*, as printed, joins. The mean is made anew, and this repeats until none passes.
@@ -245,6 +250,7 @@ true one.
 The formula that turns *r* into *t*, and the rounding to two places, are only tested.
 
 **Proved** of timbers that are dated together, once they're detrended:
+- No two of them have the same widths.
 - Each timber is in exactly one group, and gets one answer.
 - In a dated group, any two dated members are as many years apart as their last rings are in the mean.
 - A member of a dated group is dated if its own best match in the range is the group's year for it,

@@ -45,6 +45,8 @@ fn read_file<T: Owned>(file: cli.File, parse: fn(Str) -> T fails input.BadInput)
 }
 
 fn detrend(file: cli.File, widths: [Width]) -> Series {
+  claim if succeeds { identical(result.widths[..], widths) }
+
   Series.detrend(widths) catch e { fail Failure { status: :bad_series, message: "{file}: {e}" } }
 }
 
@@ -68,10 +70,31 @@ fn in_name_order(files: [cli.File]) -> List<cli.File> {
   sorted
 }
 
+// A copy would join its original, and their mean could get a date that neither gets alone. Of
+// several pairs, this names the first file that has a copy, and the first of its copies.
+fn refuse_copies(files: [cli.File], widths: [List<Width>]) {
+  claim succeeds == every first in 0..widths.size {
+    every second in first + 1..widths.size { widths[first] != widths[second] }
+  }
+
+  for first in 0..widths.size {
+    for second in first + 1..widths.size {
+      if widths[first] == widths[second] {
+        fail Failure {
+          status: :bad_input,
+          message: "{files[first]} and {files[second]}: their widths are the same",
+        }
+      }
+    }
+  }
+}
+
 // No timber counts twice in a report, whose groups have each of these timbers just once.
 claim before form_groups(timbers) {
   every later in 0..timbers.size {
-    every earlier in 0..later { timbers[earlier].series.widths != timbers[later].series.widths }
+    every earlier in 0..later {
+      timbers[earlier].series.widths != timbers[later].series.widths
+    }
   }
 }
 
@@ -79,10 +102,19 @@ fn run(options: Options) -> Status {
   files = in_name_order(options.timbers)
   widths = files.map(file => read_file(file, input.parse_timber))
   listed = read_file(options.reference, input.parse_reference)
+  refuse_copies(files, widths)
   timbers = List.filled_by(files.size, at => Timber {
     name: files[at].text(),
     series: detrend(files[at], widths[at]),
   })
+
+  prove timbers.size == widths.size
+  prove every at in 0..timbers.size { identical(timbers[at].series.widths, widths[at]) }
+  prove every later in 0..timbers.size {
+    every earlier in 0..later {
+      timbers[earlier].series.widths != timbers[later].series.widths
+    }
+  }
 
   reference = Chronology {
     first_year: listed.first_year,

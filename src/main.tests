@@ -8,6 +8,11 @@ fn timber_file(widths: [Width]) -> List<u8> {
   widths.map(width => "{width}\n").join("").into_bytes()
 }
 
+// A copy in another unit counts as another timber, but has just the same indices and scores.
+fn doubled_file(widths: [Width]) -> List<u8> {
+  timber_file(widths.map(width => Width(2.0 * width)))
+}
+
 fn lab_files() -> FakeDisk {
   var reference = ""
   for at, width in reference_widths(1) { reference.add("{reference_first_year + at} {width}\n") }
@@ -15,6 +20,7 @@ fn lab_files() -> FakeDisk {
   var disk = FakeDisk.new()
   disk.files["reference"] = reference.into_bytes()
   disk.files["beam"] = timber_file(timber_widths(1, 1450, 100))
+  disk.files["twin"] = doubled_file(timber_widths(1, 1450, 100))
   disk.files["stranger"] = timber_file(timber_widths(2, 1450, 100))
   disk.files["peg"] = timber_file(timber_widths(1, 1450, 1))
   miscounted = timber_widths(1, 1450, 200)
@@ -258,9 +264,8 @@ fn run_with(arguments: [Text]) -> (u8, Text) {
 
 test "the order in which the timbers are named never changes the report" {
   // The lengths of beam, twin and stranger tie, and so do the scores of part and its copy.
-  Fs.files["twin"] = Fs.files["beam"]
   Fs.files["part"] = timber_file(timber_widths(1, 1440, 70))
-  Fs.files["part's copy"] = Fs.files["part"]
+  Fs.files["part's copy"] = doubled_file(timber_widths(1, 1440, 70))
   var left: List<Text> = ["beam", "part", "part's copy", "stranger", "twin"]
   var shuffled = List<Text>()
   expected = run_with(left + ["reference"])
@@ -277,7 +282,8 @@ test "a tie goes to the first name in byte order, and names are printed as they 
     ("a", "a b"),
     (system.decode_file_name([0x80]), "é"),
   )
-  for name in [first, second] { Fs.files[name.trim_prefix("./")] = Fs.files["beam"] }
+  Fs.files[first.trim_prefix("./")] = Fs.files["beam"]
+  Fs.files[second] = Fs.files["twin"]
   (exit_code, text) = run_with([second, first, "reference"])
   expect exit_code == 0
     and text.lines().last_items(2) == [
@@ -306,7 +312,6 @@ test "a bad file among several, or a name that's given twice, exits with 2" {
 }
 
 test "a bad series for a group's mean exits with 4" {
-  Fs.files["twin"] = Fs.files["beam"]
   beam = Legacy.detrend(timber_widths(1, 1450, 100))
   reference = Legacy.detrend(reference_widths(1))
   for indices in [beam, beam, reference, beam[..96].list()] { Legacy.detrend.answer_next(indices) }
@@ -580,4 +585,42 @@ test "a joist that's too weak alone is refused along with a copy, however that's
   Fs.files["copy.txt"] = "# the joist again\n{files[0].1.replace("\n", "0\n")}".into_bytes()
   expect run_with(["joist.txt", "copy.txt", "oak.txt"]) == (2, "")
   expect Log.lines == ["ringdate: copy.txt and joist.txt: their widths are the same"]
+}
+
+test "widths are compared as numbers, and one file under two names is its own copy" {
+  _ = write_files([("a", "1.5\n0\n2\n"), ("b", "# b\r\n+15e-1\r\n-0.0 # absent\r\n02.")])
+  (other, pair) = each(("b", "a and b"), ("./a", "./a and a"))
+  expect run_with(["a", other, "reference"]) == (2, "")
+  expect Log.lines == ["ringdate: {pair}: their widths are the same"]
+}
+
+test "a copy that's trimmed, rescaled, reordered or changed at all is another timber" {
+  other = each("1\n2", "2\n3", "10\n20\n30", "3\n2\n1", "1\n2.0000000001\n3")
+  names = write_files([("a", "1\n2\n3"), ("b", other)])
+  expect run_with(names + ["reference"]).0 == 1 and Log.lines.is_empty()
+}
+
+test "of several pairs of copies, the first in byte order is named" {
+  // Each digit is one timber's only ring, for the names B, a, c and d.
+  (rings, pair) = each(
+    ("1221", "B and d"),
+    ("1212", "B and c"),
+    ("2211", "B and a"),
+    ("1222", "a and c"),
+    ("1233", "c and d"),
+  )
+  for at, name in ["B", "a", "c", "d"] { Fs.files[name] = [rings[at]] }
+  expect run_with(["d", "a", "c", "B", "reference"]) == (2, "")
+  expect Log.lines == ["ringdate: {pair}: their widths are the same"]
+}
+
+test "copies are judged only once every file has been read without fault" {
+  Fs.files["copy"] = Fs.files["beam"]
+  Fs.files["padded"] = copy "1200 1\n1201 0\n".bytes
+  (others, message) = each<(List<Text>, Text)>(
+    (["lost", "reference"], `"lost": no such file or folder`),
+    (["lost"], `"lost": no such file or folder`),
+    (["padded"], "padded: line 2: the last width can't be 0. Remove the padding"),
+  )
+  expect run_with(["beam", "copy"] + others) == (2, "") and Log.lines == ["ringdate: {message}"]
 }
