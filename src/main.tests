@@ -624,3 +624,16 @@ test "copies are judged only once every file has been read without fault" {
   )
   expect run_with(["beam", "copy"] + others) == (2, "") and Log.lines == ["ringdate: {message}"]
 }
+
+test "an option that's given twice exits with 2 and is named, even with the same year" {
+  option = each("--from", "--to")
+  year = each("abc", "1400", "1450")
+  arguments = each<List<Text>>([option, year, option, "1450"] + write_samples(), [
+    "{option}={year}",
+    "beam",
+    "reference",
+    "{option}=1450",
+  ])
+  expect run_with(arguments) == (2, "")
+  expect Log.lines == ["ringdate: {option} was given twice (see --help)"]
+}
