@@ -68,5 +68,4 @@
   names, and the reference last, and the first bad file is named.
 - An impossible series for a group's mean exits with 4, and names the group's first timber.
 - A range's years are printed as plain numbers, so `--from +0800` gives `Range: 800 onward.`
-- If `--from` or `--to` is given twice, only the last is read. A bad range is refused before any file
-  is read.
+- A bad range or a repeated option is refused before any file is read.

@@ -206,8 +206,8 @@ earliest and latest years for the outermost measured ring, both included. Inner 
     rival  1473       84  0.16   1.47    0.12
 
 With one option, that's `Range: 1450 onward.` or `Range: up to 1500.` A year may be negative, or beyond
-the reference's ends. It's bad input if a year isn't a whole number that fits in 32 bits, or if
-`--from` is later than `--to`.
+the reference's ends. It's bad input if a year isn't a whole number that fits in 32 bits, if `--from`
+is later than `--to`, or if either option is given twice, even with the same year.
 
 The best match and its rivals are the highest-scoring years in the range, with the overlaps and scores
 that they'd have without it. Weak evidence and near ties are judged among those years, so a chance

@@ -160,7 +160,7 @@ fn date_together(
 }
 
 fn main() -> u8 {
-  options = cli.read<Options>("ringdate") catch e { return cli.report(e) }
+  options = cli.read<Options>("ringdate", reject_repeats: true) catch e { return cli.report(e) }
   status = run(options) catch e {
     return io.report(e.status.exit_code, "ringdate: {e.message}")
   }

@@ -400,7 +400,7 @@ test "a range that leaves out no year only adds itself to each line with the ref
     (["--from", "-2147483648", "--to", "2147483647"], "-2147483648 to 2147483647"),
     (["--from", "+0800"], "800 onward"),
     (["--from=-5"], "-5 onward"),
-    (["--to", "0", "--to", "9000"], "up to 9000"),
+    (["--to", "9000"], "up to 9000"),
   )
   timbers = each<List<Text>>(["beam"], ["peg"], ["beam", "miscounted", "peg", "stranger"])
   (exit_code, text) = run_with(timbers + ["reference"])
