@@ -289,10 +289,10 @@ file into lines, reading a width from one, accepting a good file, and which line
   the wording, the count of unchecked rings and the exit code.
 - The Rust module, and which stretch of rings a miscount's message names if several fit.
 
-The tests compare every score, and the miscount check, with a plain version that shares no code with
-them. They hold the examples above to their whole output, and the three tables of rates to their
-counts, as well as the sound dates that the outer rings' fit costs 3,000 timbers.
-They run old and new on hundreds of made-up timbers whose years are known. They run the built program
-on 5,000 rings against 14,000 years, which takes under a second, and on 100 timbers of about 200 rings
+The tests compare every score, the miscount check and the outer rings' fit with a plain version that
+shares no code with them. They hold the examples above to their whole output, and the three tables of
+rates to their counts, as well as the sound dates that the outer rings' fit costs 3,000 timbers. They
+run old and new on hundreds of made-up timbers whose years are known. They run the built program on
+5,000 rings against 14,000 years, which takes under a second, and on 100 timbers of about 200 rings
 together, which takes a few seconds. The time to form groups grows with the square of the number of
 timbers. The other rates above were measured once, and no test repeats them.

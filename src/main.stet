@@ -108,6 +108,7 @@ fn run(options: Options) -> Status {
     series: detrend(files[at], widths[at]),
   })
 
+  // Detrending keeps the widths that were compared, so there are still no copies.
   prove timbers.size == widths.size
   prove every at in 0..timbers.size { identical(timbers[at].series.widths, widths[at]) }
   prove every later in 0..timbers.size {
