@@ -1,11 +1,7 @@
 # Notes
 
 ## Open questions
-- Should a range overrule a year outside it that scores higher? The old module knows no range, and
-  gives that year. Rule 1 is kept, so the timber is undated because the old module disagrees. That
-  goes for a mean, and for a member whose best match in the range is its group's year.
-- Should a range overrule a convincing longer match outside it? The ticket has a clear winner judged
-  among the years in the range, but doesn't name rule 3. That rule is kept, so the timber is undated.
+None.
 
 ## Rules that must always hold
 1. A timber is never given a year other than the one that the old module gives it. So a date that
@@ -67,5 +63,7 @@
 - A repeated name is refused before any file is read. Then the timbers are read in byte order of their
   names, and the reference last, and the first bad file is named.
 - An impossible series for a group's mean exits with 4, and names the group's first timber.
+- A range never overrules the old module's year for a mean either, or for a member whose best match in
+  the range is its group's year.
 - A range's years are printed as plain numbers, so `--from +0800` gives `Range: 800 onward.`
 - A bad range or a repeated option is refused before any file is read.

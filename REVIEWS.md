@@ -93,3 +93,7 @@ These go on from the list above. Each follows from a stated rule, but could hurt
     lost its 91st. A sound timber that ended five years before that was dated alone in all 200 cases,
     and in the group in 1: "the group gives 1336, but its own best match is 1335". That reason doesn't
     say that another timber may be the miscounted one.
+
+## What the owner decided
+The bug, items 2, 4, 10 and 11, and a repeated option each have a rule in README.md. The other limits
+stand as built.
