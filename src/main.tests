@@ -30,17 +30,32 @@ fn lab_files() -> FakeDisk {
   disk
 }
 
-with Env = FakeEnv.new(),
-  Fs, Disk = lab_files(),
-  Log = FakeLog.new(),
-  Stdout, Console = FakeStdout.new()
+with Fs, Disk = lab_files()
 
-fn printed_lines() -> List<Text> { Stdout.out.utf8_lossy().lines().map(line => "{line}") }
+data CommandResult { exit_code: u8, stdout: Text = "", stderr: List<Text> = [] }
+
+fn CommandResult.lines(self) -> List<Text> { lines_of(@stdout) }
+
+fn run_command(arguments: [Text]) -> CommandResult {
+  with Env = FakeEnv.new(), Log = FakeLog.new(), Stdout, Console = FakeStdout.new() {
+    Env.arguments = arguments
+    exit_code = main()
+    CommandResult { exit_code, stdout: system.decode_file_name(Stdout.out), stderr: Log.lines }
+  }
+}
+
+fn dated(report: Str) -> CommandResult { CommandResult { exit_code: 0, stdout: "{report}\n" } }
+
+fn undated(report: Str) -> CommandResult { CommandResult { exit_code: 1, stdout: "{report}\n" } }
+
+fn refused(message: Str, exit_code: u8 = 2) -> CommandResult {
+  CommandResult { exit_code, stderr: ["ringdate: {message}"] }
+}
 
 test "a dated timber's year is shown beside four rivals" {
-  Env.arguments = ["beam", "reference"]
-  expect main() == 0
-  lines = printed_lines()
+  ran = run_command(["beam", "reference"])
+  expect ran.exit_code == 0
+  lines = ran.lines()
   expect lines[0] == "Dated: the outermost measured ring grew in 1450."
   expect lines[3] == "Timber: 100 rings. Reference: 1200 to 1599."
   expect lines[6].starts_with("best   1450      100")
@@ -49,12 +64,9 @@ test "a dated timber's year is shown beside four rivals" {
 
 test "the rows are the five years with the highest t-values, whether or not there's a date" {
   (file, forest) = each(("beam", 1), ("stranger", 2))
-  Env.arguments = [file, "reference"]
-  _ = main()
-
   var left =
     slide(Series.detrend(timber_widths(forest, 1450, 100)), chronology(reference_widths(1)))
-  rows = printed_lines()[6..]
+  rows = run_command([file, "reference"]).lines()[6..]
   expect rows.size == 5
   for row in rows {
     at = left.find_max_by(found => (found.t.units, -found.year)) else panic("too few were scored")
@@ -70,14 +82,14 @@ test "an undated timber exits with 1, and says why" {
     ("peg", "there's too little to compare"),
     ("miscounted", "a ring may have been missed or counted twice"),
   )
-  Env.arguments = [file, "reference"]
-  expect main() == 1 and printed_lines()[0] == "Undated: {why}."
+  ran = run_command([file, "reference"])
+  expect ran.exit_code == 1 and ran.lines()[0] == "Undated: {why}."
 }
 
 test "a year that the old module disputes isn't given" {
-  Env.arguments = ["beam", "reference"]
   Legacy.date.answer_next(OldDate { year: 1451, t: 9.0 })
-  expect main() == 1 and printed_lines()[0] == "Undated: the old module disagrees."
+  ran = run_command(["beam", "reference"])
+  expect ran.exit_code == 1 and ran.lines()[0] == "Undated: the old module disagrees."
 }
 
 test "a file that's missing or of the wrong kind exits with 2" {
@@ -92,106 +104,97 @@ test "a file that's missing or of the wrong kind exits with 2" {
     ),
     ("beam", "peg", "peg: line 1: expected a year and then a width, of 0 or more"),
   )
-  Env.arguments = [timber, reference]
-  expect main() == 2 and Stdout.out.is_empty() and Log.lines == ["ringdate: {message}"]
+  expect run_command([timber, reference]) == refused(message)
 }
 
 test "a bad series from the old detrending exits with 4" {
-  Env.arguments = ["beam", "reference"]
   Legacy.detrend.answer_next(List.filled(96, 1000))
-  expect main() == 4 and Stdout.out.is_empty()
-  expect Log.lines == ["ringdate: beam: the old detrending gave 96 indices for 100 rings"]
+  expect run_command(["beam", "reference"])
+    == refused("beam: the old detrending gave 96 indices for 100 rings", exit_code: 4)
 }
 
-const sample_beam: Str = embed "../samples/beam.txt"
-const sample_reference: Str = embed "../samples/reference.txt"
+const sample_beam_text: Str = embed "../samples/beam.txt"
+const sample_reference_text: Str = embed "../samples/reference.txt"
+const sample_beam = lines_of(sample_beam_text)
+const sample_reference = lines_of(sample_reference_text)
 
 fn lines_of(text: Str) -> List<Text> { text.lines().map(line => "{line}") }
 
 // The sample reference has a heading, and then starts in 1370.
-fn reference_until(last_year: Int) -> List<Text> {
-  lines_of(sample_reference)[..2 + last_year - 1370]
-}
+fn sample_reference_until(last_year: Int) -> List<Text> { sample_reference[..2 + last_year - 1370] }
 
-// Runs the command on files with these lines, and returns its exit code.
-fn run_on(timber: [Text], reference: [Text]) -> u8 {
-  Fs.files["beam.txt"] = "{timber.join("\n")}\n".into_bytes()
-  Fs.files["reference.txt"] = "{reference.join("\n")}\n".into_bytes()
-  Env.arguments = ["beam.txt", "reference.txt"]
-  main()
+// Writes beam.txt and reference.txt with these lines, and returns their names.
+fn write_samples(beam: [Text] = sample_beam, reference: [Text] = sample_reference) -> List<Text> {
+  write_files([("beam.txt", "{beam.join("\n")}\n"), ("reference.txt", "{reference.join("\n")}\n")])
 }
 
 test "the sample beam is refused if one of its cells is empty" {
-  var beam = lines_of(sample_beam)
+  var beam = sample_beam
   beam[79] = ""
-  expect run_on(beam, lines_of(sample_reference)) == 2 and Stdout.out.is_empty()
-  expect Log.lines == [
-    "ringdate: beam.txt: line 80: a blank line among the widths may be a lost ring. "
-      + "Write 0 for an absent ring, or # to group rings",
-  ]
+  expect run_command(write_samples(beam)) == refused(
+    "beam.txt: line 80: a blank line among the widths may be a lost ring. "
+      + "Write 0 for an absent ring, or # to group rings"
+  )
 }
 
 test "blank lines around the widths or in the reference, an inner 0 and # lines are accepted" {
-  var beam = lines_of(sample_beam), reference = reference_until(1487)
+  var beam = sample_beam, reference = sample_reference_until(1487)
   beam[30] = "0"
   beam = ["", beam[0], " "] + beam[1..70] + ["#", "# sapwood"] + beam[70..] + ["", "# end", ""]
   reference.insert(81, "")
   reference.insert(31, "")
-  expect run_on(beam, reference) == 0
-  expect printed_lines() == [
-    "Dated: the outermost measured ring grew in 1487.",
-    "The old module agrees.",
-    "",
-    "Timber: 84 rings. Reference: 1370 to 1487.",
-    "",
-    "       year  overlap     r     t  rank t",
-    "best   1487       84  0.71  9.18   11.34",
-    "rival  1435       66  0.33  2.87    1.92",
-    "rival  1453       84  0.23  2.19    1.70",
-    "rival  1473       84  0.23  2.18    0.41",
-    "rival  1429       60  0.23  1.85    1.35",
-  ]
+  expected = """
+    Dated: the outermost measured ring grew in 1487.
+    The old module agrees.
+
+    Timber: 84 rings. Reference: 1370 to 1487.
+
+           year  overlap     r     t  rank t
+    best   1487       84  0.71  9.18   11.34
+    rival  1435       66  0.33  2.87    1.92
+    rival  1453       84  0.23  2.19    1.70
+    rival  1473       84  0.23  2.18    0.41
+    rival  1429       60  0.23  1.85    1.35
+    """
+  expect run_command(write_samples(beam, reference)) == dated(expected)
 }
 
 fn beam_in_hundredths() -> List<Text> {
-  beam = lines_of(sample_beam)
-  beam[..1] + beam[1..].map(width => "{width.replace(".", "").trim_prefix("0")}")
+  sample_beam[..1] + sample_beam[1..].map(width => "{width.replace(".", "").trim_prefix("0")}")
 }
 
 test "the sample beam is refused if it ends with padding or Tucson's end mark" {
-  (beam, number) = each(
-    (lines_of(sample_beam) + ["0", "0.00 # padding", "# end"], 87),
-    (beam_in_hundredths() + ["999"], 86),
+  (beam, number) =
+    each((sample_beam + ["0", "0.00 # padding", "# end"], 87), (beam_in_hundredths() + ["999"], 86))
+  expect run_command(write_samples(beam)) == refused(
+    "beam.txt: line {number}: the last width can't be 0 or 999. "
+      + "Remove the padding or the end mark, or write 999.0 for a ring that really is so wide"
   )
-  expect run_on(beam, lines_of(sample_reference)) == 2 and Stdout.out.is_empty()
-  expect Log.lines == [
-    "ringdate: beam.txt: line {number}: the last width can't be 0 or 999. "
-      + "Remove the padding or the end mark, or write 999.0 for a ring that really is so wide",
-  ]
 }
 
 test "a last width of 999.0 is a ring" {
-  expect run_on(beam_in_hundredths() + ["999.0"], lines_of(sample_reference)) == 0
-  expect printed_lines() == [
-    "Dated: the outermost measured ring grew in 1488.",
-    "The old module agrees.",
-    "",
-    "Timber: 85 rings. Reference: 1370 to 1529.",
-    "",
-    "       year  overlap     r     t  rank t",
-    "best   1488       85  0.58  6.55   10.64",
-    "rival  1459       85  0.31  3.01    1.42",
-    "rival  1444       75  0.31  2.83    2.02",
-    "rival  1421       52  0.35  2.64    1.61",
-    "rival  1450       81  0.24  2.23    2.06",
-  ]
+  expected = """
+    Dated: the outermost measured ring grew in 1488.
+    The old module agrees.
+
+    Timber: 85 rings. Reference: 1370 to 1529.
+
+           year  overlap     r     t  rank t
+    best   1488       85  0.58  6.55   10.64
+    rival  1459       85  0.31  3.01    1.42
+    rival  1444       75  0.31  2.83    2.02
+    rival  1421       52  0.35  2.64    1.61
+    rival  1450       81  0.24  2.23    2.06
+    """
+  expect run_command(write_samples(beam_in_hundredths() + ["999.0"])) == dated(expected)
 }
 
 test "a date that may hide a miscount past the reference's end says so" {
-  var beam = lines_of(sample_beam)
+  var beam = sample_beam
   beam.remove(74)
-  expect run_on(beam, reference_until(1465)) == 0
-  expect printed_lines()[..4] == [
+  ran = run_command(write_samples(beam, sample_reference_until(1465)))
+  expect ran.exit_code == 0
+  expect ran.lines()[..4] == [
     "Dated: the outermost measured ring grew in 1486.",
     "The old module agrees.",
     "Unchecked for a miscount: 21 rings past the reference's end.",
@@ -200,66 +203,58 @@ test "a date that may hide a miscount past the reference's end says so" {
 }
 
 test "the sample beam keeps its date and scores when 22 rings lie past the reference's end" {
-  expect run_on(lines_of(sample_beam), reference_until(1465)) == 0
-  expect printed_lines() == [
-    "Dated: the outermost measured ring grew in 1487.",
-    "The old module agrees.",
-    "Unchecked for a miscount: 22 rings past the reference's end.",
-    "",
-    "Timber: 84 rings. Reference: 1370 to 1465.",
-    "",
-    "       year  overlap     r      t  rank t",
-    "best   1487       62  0.89  15.59   12.07",
-    "rival  1435       66  0.26   2.21    1.18",
-    "rival  1440       71  0.24   2.10    2.07",
-    "rival  1449       80  0.21   1.98    1.43",
-    "rival  1467       82  0.20   1.87    1.48",
-  ]
+  expected = """
+    Dated: the outermost measured ring grew in 1487.
+    The old module agrees.
+    Unchecked for a miscount: 22 rings past the reference's end.
+
+    Timber: 84 rings. Reference: 1370 to 1465.
+
+           year  overlap     r      t  rank t
+    best   1487       62  0.89  15.59   12.07
+    rival  1435       66  0.26   2.21    1.18
+    rival  1440       71  0.24   2.10    2.07
+    rival  1449       80  0.21   1.98    1.43
+    rival  1467       82  0.20   1.87    1.48
+    """
+  expect run_command(write_samples(reference: sample_reference_until(1465))) == dated(expected)
 }
 
 test "a single ring past the reference's end is reported too" {
-  expect run_on(lines_of(sample_beam), reference_until(1486)) == 0
-  expect printed_lines() == [
-    "Dated: the outermost measured ring grew in 1487.",
-    "The old module agrees.",
-    "Unchecked for a miscount: 1 ring past the reference's end.",
-    "",
-    "Timber: 84 rings. Reference: 1370 to 1486.",
-    "",
-    "       year  overlap     r      t  rank t",
-    "best   1487       83  0.85  15.04   14.85",
-    "rival  1435       66  0.26   2.21    1.20",
-    "rival  1440       71  0.24   2.10    2.11",
-    "rival  1449       80  0.21   1.98    1.42",
-    "rival  1506       64  0.22   1.82    1.35",
-  ]
+  expected = """
+    Dated: the outermost measured ring grew in 1487.
+    The old module agrees.
+    Unchecked for a miscount: 1 ring past the reference's end.
+
+    Timber: 84 rings. Reference: 1370 to 1486.
+
+           year  overlap     r      t  rank t
+    best   1487       83  0.85  15.04   14.85
+    rival  1435       66  0.26   2.21    1.20
+    rival  1440       71  0.24   2.10    2.11
+    rival  1449       80  0.21   1.98    1.42
+    rival  1506       64  0.22   1.82    1.35
+    """
+  expect run_command(write_samples(reference: sample_reference_until(1486))) == dated(expected)
 }
 
 test "an undated beam's report says nothing of rings past the reference's end" {
-  var beam = lines_of(sample_beam)
+  var beam = sample_beam
   beam.remove(56)
-  expect run_on(beam, reference_until(1480)) == 1
-  expect printed_lines() == [
-    "Undated: the evidence is weak.",
-    "The best match has t = 4.05 and rank t = 4.35. A date needs 6.00 and 5.00.",
-    "",
-    "Timber: 83 rings. Reference: 1370 to 1480.",
-    "",
-    "       year  overlap     r     t  rank t",
-    "best   1486       77  0.42  4.05    4.35",
-    "rival  1487       76  0.39  3.64    4.44",
-    "rival  1453       83  0.27  2.57    2.74",
-    "rival  1447       78  0.25  2.33    2.27",
-    "rival  1448       79  0.23  2.13    1.93",
-  ]
-}
+  expected = """
+    Undated: the evidence is weak.
+    The best match has t = 4.05 and rank t = 4.35. A date needs 6.00 and 5.00.
 
-// Runs the command, and returns its exit code and just what that run printed.
-fn run_with(arguments: [Text]) -> (u8, Text) {
-  Env.arguments = arguments
-  already = Stdout.out.size
-  exit_code = main()
-  (exit_code, system.decode_file_name(Stdout.out[already..]))
+    Timber: 83 rings. Reference: 1370 to 1480.
+
+           year  overlap     r     t  rank t
+    best   1486       77  0.42  4.05    4.35
+    rival  1487       76  0.39  3.64    4.44
+    rival  1453       83  0.27  2.57    2.74
+    rival  1447       78  0.25  2.33    2.27
+    rival  1448       79  0.23  2.13    1.93
+    """
+  expect run_command(write_samples(beam, sample_reference_until(1480))) == undated(expected)
 }
 
 test "the order in which the timbers are named never changes the report" {
@@ -268,9 +263,9 @@ test "the order in which the timbers are named never changes the report" {
   Fs.files["part's copy"] = doubled_file(timber_widths(1, 1440, 70))
   var left: List<Text> = ["beam", "part", "part's copy", "stranger", "twin"]
   var shuffled = List<Text>()
-  expected = run_with(left + ["reference"])
+  expected = run_command(left + ["reference"])
   while not left.is_empty() { shuffled.push(left.remove(each(0..left.size))) }
-  expect run_with(shuffled + ["reference"]) == expected
+  expect run_command(shuffled + ["reference"]) == expected
 }
 
 test "a tie goes to the first name in byte order, and names are printed as they were given" {
@@ -284,18 +279,19 @@ test "a tie goes to the first name in byte order, and names are printed as they 
   )
   Fs.files[first.trim_prefix("./")] = Fs.files["beam"]
   Fs.files[second] = Fs.files["twin"]
-  (exit_code, text) = run_with([second, first, "reference"])
-  expect exit_code == 0
-    and text.lines().last_items(2) == [
+  ran = run_command([second, first, "reference"])
+  expect ran.exit_code == 0
+    and ran.lines().last_items(2) == [
       "{first}: rings 1 to 100. Dated 1450.",
       "{second}: rings 1 to 100, joined at t = 999.00. Dated 1450.",
     ]
 }
 
 test "one undated timber among others exits with 1" {
-  (exit_code, text) = run_with(["peg", "beam", "reference"])
-  expect exit_code == 1 and text.contains("\nbeam: rings 1 to 100. Dated 1450.\n\nGroup 2\n")
-  expect text.ends_with("\npeg: rings 1 to 1. Undated: there's too little to compare.\n")
+  ran = run_command(["peg", "beam", "reference"])
+  expect ran.exit_code == 1
+    and ran.stdout.contains("\nbeam: rings 1 to 100. Dated 1450.\n\nGroup 2\n")
+  expect ran.stdout.ends_with("\npeg: rings 1 to 1. Undated: there's too little to compare.\n")
 }
 
 test "a bad file among several, or a name that's given twice, exits with 2" {
@@ -308,16 +304,17 @@ test "a bad file among several, or a name that's given twice, exits with 2" {
     (["beam", "beam", "reference"], "beam: this timber is named twice"),
     (["peg", "beam", "peg", "reference"], "peg: this timber is named twice"),
   )
-  expect run_with(arguments) == (2, "") and Log.lines == ["ringdate: {message}"]
+  expect run_command(arguments) == refused(message)
 }
 
 test "a bad series for a group's mean exits with 4" {
   beam = Legacy.detrend(timber_widths(1, 1450, 100))
   reference = Legacy.detrend(reference_widths(1))
   for indices in [beam, beam, reference, beam[..96].list()] { Legacy.detrend.answer_next(indices) }
-  expect run_with(["twin", "beam", "reference"]) == (4, "")
-  expect Log.lines
-    == ["ringdate: the mean of beam's group: the old detrending gave 96 indices for 100 rings"]
+  expect run_command(["twin", "beam", "reference"]) == refused(
+    "the mean of beam's group: the old detrending gave 96 indices for 100 rings",
+    exit_code: 4,
+  )
 }
 
 // Writes an example's files, and returns their names.
@@ -335,24 +332,22 @@ test "each of the owner's example buildings gets its whole report" {
     examples.past_the_reference(),
     examples.with_miscounted_member(),
   )
-  expect run_with(write_files(example.files)) == (example.exit_code, "{example.report}\n")
+  expect run_command(write_files(example.files))
+    == CommandResult { exit_code: example.exit_code, stdout: "{example.report}\n" }
 }
 
 test "the barn is refused if its post ends with Tucson's end mark" {
   names = write_files(examples.barn().files)
   Fs.files["post.txt"].extend("999\n")
-  expect run_with(names) == (2, "")
-  expect Log.lines[0].starts_with("ringdate: post.txt: line 81: the last width can't be 0 or 999.")
+  ran = run_command(names)
+  expect ran.exit_code == 2 and ran.stdout.is_empty()
+  expect ran.stderr[0].starts_with("ringdate: post.txt: line 81: the last width can't be 0 or 999.")
 }
 
 test "the barn is refused if its brace is named twice" {
   _ = write_files(examples.barn().files)
-  expect run_with(["tie.txt", "brace.txt", "post.txt", "brace.txt", "oak.txt"]) == (2, "")
-  expect Log.lines == ["ringdate: brace.txt: this timber is named twice"]
-}
-
-fn write_samples() -> List<Text> {
-  write_files([("beam.txt", sample_beam), ("reference.txt", sample_reference)])
+  expect run_command(["tie.txt", "brace.txt", "post.txt", "brace.txt", "oak.txt"])
+    == refused("brace.txt: this timber is named twice")
 }
 
 test "a range of one year can give a date, with no rivals" {
@@ -365,7 +360,7 @@ test "a range of one year can give a date, with no rivals" {
           year  overlap     r      t  rank t
     best  1487       84  0.84  14.31   14.33
     """
-  expect run_with(["--from", "1487", "--to", "1487"] + write_samples()) == (0, "{expected}\n")
+  expect run_command(["--from", "1487", "--to", "1487"] + write_samples()) == dated(expected)
 }
 
 test "the sample beam is undated by a range that ends a year too soon" {
@@ -382,7 +377,7 @@ test "the sample beam is undated by a range that ends a year too soon" {
     rival  1448       79  0.20  1.79    1.61
     rival  1467       84  0.19  1.76    1.36
     """
-  expect run_with(["--to", "1486"] + write_samples()) == (1, "{expected}\n")
+  expect run_command(["--to", "1486"] + write_samples()) == undated(expected)
 }
 
 test "there's too little to compare if no year in the range can be scored" {
@@ -392,7 +387,7 @@ test "there's too little to compare if no year in the range can be scored" {
 
     Timber: 84 rings. Reference: 1370 to 1529. Range: 1600 to 1700.
     """
-  expect run_with(["--from", "1600", "--to", "1700"] + write_samples()) == (1, "{expected}\n")
+  expect run_command(["--from", "1600", "--to", "1700"] + write_samples()) == undated(expected)
 }
 
 test "a range that leaves out no year only adds itself to each line with the reference's years" {
@@ -403,9 +398,11 @@ test "a range that leaves out no year only adds itself to each line with the ref
     (["--to", "9000"], "up to 9000"),
   )
   timbers = each<List<Text>>(["beam"], ["peg"], ["beam", "miscounted", "peg", "stranger"])
-  (exit_code, text) = run_with(timbers + ["reference"])
-  expect run_with(timbers + ["reference"] + options)
-    == (exit_code, text.replace("1200 to 1599.", "1200 to 1599. Range: {words}."))
+  ran = run_command(timbers + ["reference"])
+  expect run_command(timbers + ["reference"] + options) == CommandResult {
+    ..ran,
+    stdout: ran.stdout.replace("1200 to 1599.", "1200 to 1599. Range: {words}."),
+  }
 }
 
 test "a year that isn't a whole number of 32 bits exits with 2, and its option is named" {
@@ -420,20 +417,21 @@ test "a year that isn't a whole number of 32 bits exits with 2, and its option i
     "-2147483649",
     "99999999999999999999",
   )
-  expect run_with([option, year, "beam", "reference"]) == (2, "")
-  expect Log.lines[0].starts_with("ringdate: {option}")
+  ran = run_command([option, year, "beam", "reference"])
+  expect ran.exit_code == 2 and ran.stdout.is_empty()
+  expect ran.stderr[0].starts_with("ringdate: {option}")
 }
 
 test "a reversed range exits with 2, and both options are named" {
   (from, to) = each(("1500", "1450"), ("1451", "1450"), ("-1", "-2"))
   files = each<List<Text>>(write_samples(), ["lost", "reference"])
-  expect run_with(["--from", from, "--to", to] + files) == (2, "")
-  expect Log.lines == ["ringdate: --from is later than --to (see --help)"]
+  expect run_command(["--from", from, "--to", to] + files)
+    == refused("--from is later than --to (see --help)")
 }
 
 test "a range gives the date that a chance match centuries away had withheld" {
   names = write_files(examples.beam_with_chance_rival())
-  expect run_with(names).1.starts_with("Undated: 1500 and 1199 are nearly tied.")
+  expect run_command(names).stdout.starts_with("Undated: 1500 and 1199 are nearly tied.")
 
   expected = """
     Dated: the outermost measured ring grew in 1500.
@@ -448,7 +446,7 @@ test "a range gives the date that a chance match centuries away had withheld" {
     rival  1403       80  0.32  3.01    3.20
     rival  1532       80  0.30  2.83    3.49
     """
-  expect run_with(["--from", "1400", "--to", "1550"] + names) == (0, "{expected}\n")
+  expect run_command(["--from", "1400", "--to", "1550"] + names) == dated(expected)
 }
 
 test "a rival in the range's first year is still nearly tied" {
@@ -466,7 +464,7 @@ test "a rival in the range's first year is still nearly tied" {
     rival  1232       80  0.40  3.88    3.52
     rival  1277       80  0.39  3.81    2.77
     """
-  expect run_with(["--from", "1199"] + names) == (1, "{expected}\n")
+  expect run_command(["--from", "1199"] + names) == undated(expected)
 }
 
 test "a range may start in a negative year, and end past the reference" {
@@ -485,7 +483,7 @@ test "a range may start in a negative year, and end past the reference" {
     rival   -35       75  0.19   1.68    1.90
     rival   -39       75  0.19   1.67    2.07
     """
-  expect run_with(["--from", "-60", "--to", "100"] + names) == (0, "{expected}\n")
+  expect run_command(["--from", "-60", "--to", "100"] + names) == dated(expected)
 }
 
 test "the barn's brace is undated if its group puts it outside the range" {
@@ -508,14 +506,14 @@ test "the barn's brace is undated if its group puts it outside the range" {
     brace.txt: rings 1 to 72, joined at t = 9.80. Undated: the group gives 1452, which is outside the range.
     tie.txt: rings 28 to 107, joined at t = 9.01. Dated 1487.
     """
-  expect run_with(["--from", "1460", "--to", "1500"] + names) == (1, "{expected}\n")
+  expect run_command(["--from", "1460", "--to", "1500"] + names) == undated(expected)
 }
 
 test "a group forms and is dated as it is with no range, though its first timber ends outside it" {
   names = write_files(examples.barn().files)
-  (exit_code, text) = run_with(["--from", "1487", "--to", "1487"] + names)
-  expect exit_code == 1
-  expect text.lines().last_items(3) == [
+  ran = run_command(["--from", "1487", "--to", "1487"] + names)
+  expect ran.exit_code == 1
+  expect ran.lines().last_items(3) == [
     "post.txt: rings 11 to 90. Undated: the group gives 1470, which is outside the range.",
     "brace.txt: rings 1 to 72, joined at t = 9.80. Undated: the group gives 1452, which is outside the range.",
     "tie.txt: rings 28 to 107, joined at t = 9.01. Dated 1487.",
@@ -523,7 +521,7 @@ test "a group forms and is dated as it is with no range, though its first timber
 }
 
 test "the sample beam is undated if a second core follows it" {
-  beam = lines_of(sample_beam)
+  beam = sample_beam + ["# second core"] + sample_beam.last_items(30)
   expected = """
     Undated: the outer rings don't fit.
     The best match is 1517, but the last 40 rings compared don't follow the reference there.
@@ -537,18 +535,19 @@ test "the sample beam is undated if a second core follows it" {
     rival  1424       55  0.27  2.05    1.94
     rival  1540      103  0.19  2.02    1.81
     """
-  expect run_on(beam + ["# second core"] + beam.last_items(30), lines_of(sample_reference)) == 1
-  expect printed_lines() == lines_of(expected)
+  expect run_command(write_samples(beam)) == undated(expected)
 }
 
 test "a member of a dated group is undated if its outer rings don't fit" {
   example = examples.with_ill_fitting_member()
-  expect run_with(write_files(example.files)) == (example.exit_code, "{example.report}\n")
+  expect run_command(write_files(example.files))
+    == CommandResult { exit_code: example.exit_code, stdout: "{example.report}\n" }
 }
 
 test "a beam whose outer rings only just fit keeps its date" {
   example = examples.barely_fitting_beam()
-  expect run_with(write_files(example.files)) == (example.exit_code, "{example.report}\n")
+  expect run_command(write_files(example.files))
+    == CommandResult { exit_code: example.exit_code, stdout: "{example.report}\n" }
 }
 
 fn zeros_in(first_year: Int, last_year: Int) -> List<Text> {
@@ -556,48 +555,45 @@ fn zeros_in(first_year: Int, last_year: Int) -> List<Text> {
 }
 
 test "the sample beam's outer rings are refused if zeros pad the start of both files" {
-  beam = List<Text>.filled(200, "0") + lines_of(sample_beam).last_items(each(60, 22))
-  expect run_on(beam, zeros_in(1170, 1369) + lines_of(sample_reference)) == 2
-  expect Stdout.out.is_empty()
-  expect Log.lines == ["ringdate: beam.txt: line 1: the first width can't be 0. Remove the padding"]
+  beam = List<Text>.filled(200, "0") + sample_beam.last_items(each(60, 22))
+  expect run_command(write_samples(beam, zeros_in(1170, 1369) + sample_reference))
+    == refused("beam.txt: line 1: the first width can't be 0. Remove the padding")
 }
 
 test "a reference that's padded at both ends is refused for its first width" {
-  lines = lines_of(sample_reference)
-  reference = lines[..1] + ["", "1369 0.00 # empty"] + lines[1..] + ["1530 0"]
-  expect run_on(lines_of(sample_beam), reference) == 2 and Stdout.out.is_empty()
-  expect Log.lines
-    == ["ringdate: reference.txt: line 3: the first width can't be 0. Remove the padding"]
+  reference = sample_reference[..1] + ["", "1369 0.00 # empty"] + sample_reference[1..] + ["1530 0"]
+  expect run_command(write_samples(reference: reference))
+    == refused("reference.txt: line 3: the first width can't be 0. Remove the padding")
 }
 
 test "a reference is refused if zeros pad its end, where they would hide the Unchecked warning" {
-  var beam = lines_of(sample_beam)
+  var beam = sample_beam
   beam.remove(74)
-  expect run_on(beam, reference_until(1465) + zeros_in(1466, 1529) + ["# end"]) == 2
-  expect Stdout.out.is_empty()
-  expect Log.lines
-    == ["ringdate: reference.txt: line 161: the last width can't be 0. Remove the padding"]
+  expect run_command(
+    write_samples(beam, sample_reference_until(1465) + zeros_in(1466, 1529) + ["# end"])
+  ) == refused("reference.txt: line 161: the last width can't be 0. Remove the padding")
 }
 
 test "a joist that's too weak alone is refused along with a copy, however that's written" {
   files = examples.weak_joist()
-  expect run_with(write_files(files)).1.starts_with("Undated: the evidence is weak.")
+  alone = run_command(write_files(files))
+  expect alone.stdout.starts_with("Undated: the evidence is weak.") and alone.stderr.is_empty()
   Fs.files["copy.txt"] = "# the joist again\n{files[0].1.replace("\n", "0\n")}".into_bytes()
-  expect run_with(["joist.txt", "copy.txt", "oak.txt"]) == (2, "")
-  expect Log.lines == ["ringdate: copy.txt and joist.txt: their widths are the same"]
+  expect run_command(["joist.txt", "copy.txt", "oak.txt"])
+    == refused("copy.txt and joist.txt: their widths are the same")
 }
 
 test "widths are compared as numbers, and one file under two names is its own copy" {
   _ = write_files([("a", "1.5\n0\n2\n"), ("b", "# b\r\n+15e-1\r\n-0.0 # absent\r\n02.")])
   (other, pair) = each(("b", "a and b"), ("./a", "./a and a"))
-  expect run_with(["a", other, "reference"]) == (2, "")
-  expect Log.lines == ["ringdate: {pair}: their widths are the same"]
+  expect run_command(["a", other, "reference"]) == refused("{pair}: their widths are the same")
 }
 
 test "a copy that's trimmed, rescaled, reordered or changed at all is another timber" {
   other = each("1\n2", "2\n3", "10\n20\n30", "3\n2\n1", "1\n2.0000000001\n3")
   names = write_files([("a", "1\n2\n3"), ("b", other)])
-  expect run_with(names + ["reference"]).0 == 1 and Log.lines.is_empty()
+  ran = run_command(names + ["reference"])
+  expect ran.exit_code == 1 and ran.stderr.is_empty()
 }
 
 test "of several pairs of copies, the first in byte order is named" {
@@ -610,8 +606,8 @@ test "of several pairs of copies, the first in byte order is named" {
     ("1233", "c and d"),
   )
   for at, name in ["B", "a", "c", "d"] { Fs.files[name] = [rings[at]] }
-  expect run_with(["d", "a", "c", "B", "reference"]) == (2, "")
-  expect Log.lines == ["ringdate: {pair}: their widths are the same"]
+  expect run_command(["d", "a", "c", "B", "reference"])
+    == refused("{pair}: their widths are the same")
 }
 
 test "copies are judged only once every file has been read without fault" {
@@ -622,7 +618,7 @@ test "copies are judged only once every file has been read without fault" {
     (["lost"], `"lost": no such file or folder`),
     (["padded"], "padded: line 2: the last width can't be 0. Remove the padding"),
   )
-  expect run_with(["beam", "copy"] + others) == (2, "") and Log.lines == ["ringdate: {message}"]
+  expect run_command(["beam", "copy"] + others) == refused(message)
 }
 
 test "an option that's given twice exits with 2 and is named, even with the same year" {
@@ -634,6 +630,5 @@ test "an option that's given twice exits with 2 and is named, even with the same
     "reference",
     "{option}=1450",
   ])
-  expect run_with(arguments) == (2, "")
-  expect Log.lines == ["ringdate: {option} was given twice (see --help)"]
+  expect run_command(arguments) == refused("{option} was given twice (see --help)")
 }
