@@ -185,12 +185,7 @@ const barn_oak: Str = embed "../samples/barn/oak.txt"
 
 // Three timbers that are dated together. README.md shows these.
 pub fn barn() -> List<File> {
-  [
-    ("tie.txt", barn_tie),
-    ("post.txt", barn_post),
-    ("brace.txt", barn_brace),
-    ("oak.txt", barn_oak),
-  ]
+  [("tie.txt", barn_tie), ("post.txt", barn_post), ("brace.txt", barn_brace), ("oak.txt", barn_oak)]
 }
 
 // A reused timber starts a group of its own, and a short member fits another year better.
