@@ -102,6 +102,43 @@ pub fn ancient_pile() -> List<File> {
   ]
 }
 
+// A plate of 1500 that lost one of its outer rings.
+pub fn miscounted_plate() -> List<File> {
+  [
+    timber(
+      "plate.txt",
+      """
+        5.53 3.74 3.87 5.82 2.52 2.93 4.86 3.74 3.43 4.31 3.5 3.33 3.3 4.19 3.71 2.73 2.23 2.12 3.02
+        3.01 3.36 2.67 2.65 2.55 2.59 2.41 2.8 3.93 3.18 3.21 2.85 2.48 2.48 3.36 2.75 1.62 2.93
+        2.13 2.0 1.22 1.99 2.63 2.07 2.39 2.26 3.1 3.24 2.6 1.71 1.35 1.8 1.69 2.68 1.87 2.14 1.56
+        1.85 1.43 1.53 1.74 1.69 1.76 1.64 1.7 1.13 1.42 2.1 1.49 0.97 0.98 1.32 1.79 2.19 1.62 2.11
+        1.53 1.79 1.53 0.97 1.35 2.25 1.62 1.87 1.32 1.14 1.24 1.16 1.59 1.79 1.52 0.99 1.24 1.42
+        1.62 1.44 1.78 1.44 1.83 1.65 1.61 0.81 0.83 1.32 1.43 1.67 0.96 0.85 1.39 0.86 0.76 1.45
+        1.74 1.3 1.07 1.4 1.32 1.45 1.55 1.06 0.92 1.22 1.22 0.84 1.68 1.35 1.42 1.13 0.81 1.22 0.99
+        1.05 1.15 0.93 0.67 0.82 1.06 1.24 0.89 0.94
+        """,
+    ),
+    oak(
+      """
+        0.947 0.882 0.78 0.77 0.871 0.773 0.835 1.441 1.027 1.131 0.912 0.784 1.504 1.059 1.445 0.97
+        0.754 0.824 0.919 0.861 0.942 1.059 1.034 1.019 0.946 0.891 1.033 0.766 1.083 1.043 1.196
+        0.974 0.913 1.061 1.343 0.875 0.824 1.172 1.059 1.035 1.223 1.135 1.086 1.298 1.157 1.156
+        0.902 0.705 0.766 1.358 1.152 1.199 1.061 0.938 1.049 0.997 0.723 0.954 1.461 1.279 1.301
+        1.06 1.05 1.083 1.349 1.362 0.737 1.08 1.018 0.999 0.749 1.029 1.09 0.962 1.082 1.283 1.44
+        1.498 1.32 0.994 0.769 1.008 0.986 1.248 1.16 1.197 0.827 0.996 0.894 0.909 0.997 1.11 1.061
+        0.922 0.949 0.855 0.878 1.337 0.952 0.706 0.603 0.822 1.212 1.326 1.378 1.374 0.904 1.169
+        1.008 0.729 0.956 1.49 1.178 1.28 1.03 0.855 0.847 0.848 1.133 1.477 0.961 0.882 0.94 0.962
+        1.137 1.223 1.343 1.06 1.333 1.321 1.14 0.732 0.66 0.785 1.022 1.413 1.301 0.775 0.752 1.16
+        0.81 0.65 1.186 1.427 0.913 0.9 0.958 0.997 1.06 1.36 0.99 0.781 1.15 1.022 0.837 1.345
+        1.136 1.304 1.002 0.671 0.906 0.84 0.976 1.042 0.935 0.585 0.725 1.141 1.028 0.735 0.874
+        1.337 1.057 1.163 0.783 0.814 0.993 1.045 0.983 0.956 1.133 1.099 0.974 0.925 1.6 1.495
+        0.747 1.049 1.131 1.255 1.005
+        """,
+      first_year: 1330,
+    ),
+  ]
+}
+
 // The last 40 rings have an r of just over 0.10. Both files have a 0 next to an end.
 pub fn barely_fitting_beam() -> List<File> {
   [

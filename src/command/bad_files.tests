@@ -1,6 +1,8 @@
 // Files that can't be read or have a bad line, and the layouts that are accepted.
 import ../main { dated, refused, run_command }
-import ./lab { lab_files, sample_beam, sample_reference_until, write_samples }
+import ./lab {
+  lab_files, sample_beam, sample_reference, sample_reference_until, write_files, write_samples,
+}
 
 with Fs, Disk = lab_files()
 
@@ -61,4 +63,27 @@ test "blank lines around the widths or in the reference, an inner 0 and # lines 
     rival  1429       60  0.23  1.85    1.35
     """
   expect run_command(write_samples(beam, reference)) == dated(expected)
+}
+
+test "a byte-order mark, other line ends, comments and a reference's last 999 are accepted" {
+  beam = sample_beam[..2] + ["3.68 # knot", "# heartwood"] + sample_beam[3..]
+  reference = sample_reference + ["1530 999"]
+  names = write_files([
+    ("beam.txt", "\u{feff}{beam.join("\r")}\r"),
+    ("reference.txt", "{reference.join("\r\n")}\r\n"),
+  ])
+  expected = """
+    Dated: the outermost measured ring grew in 1487.
+    The old module agrees.
+
+    Timber: 84 rings. Reference: 1370 to 1530.
+
+           year  overlap     r      t  rank t
+    best   1487       84  0.84  14.31   14.32
+    rival  1544       70  0.36   3.21    1.71
+    rival  1558       56  0.39   3.18   -0.54
+    rival  1510       84  0.25   2.40    1.99
+    rival  1435       66  0.26   2.21    1.23
+    """
+  expect run_command(names) == dated(expected)
 }

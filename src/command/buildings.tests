@@ -1,9 +1,10 @@
 // Several timbers that are dated together: their groups, their own answers, and their order.
 import system
 import ../examples
+import ../input { parse_timber }
 import ../made_up { timber_widths }
 import ../main { dated, run_command, undated }
-import ./lab { doubled_file, lab_files, timber_file, write_files }
+import ./lab { doubled_file, lab_files, sample_beam, timber_file, write_files, write_samples }
 
 with Fs, Disk = lab_files()
 
@@ -226,4 +227,38 @@ test "a tie goes to the first name in byte order, and names are printed as they 
       "{first}: rings 1 to 100. Dated 1450.",
       "{second}: rings 1 to 100, joined at t = 999.00. Dated 1450.",
     ]
+}
+
+test "the sample beam joins its rescaled copy, whose name is first, and 49 of its rings stay apart" {
+  widths = parse_timber(sample_beam.join("\n"))
+  Fs.files["axe.txt"] = timber_file(widths)
+  Fs.files["Zed.txt"] = doubled_file(widths)
+  Fs.files["peg.txt"] = timber_file(widths.last_items(49))
+  _ = write_samples()
+  expected = """
+    Group 1
+    Dated: the outermost measured ring grew in 1487.
+    The old module agrees.
+
+    Timber: 84 rings. Reference: 1370 to 1529.
+
+           year  overlap     r      t  rank t
+    best   1487       84  0.84  14.19   14.68
+    rival  1510       84  0.30   2.91    2.60
+    rival  1449       80  0.24   2.25    1.52
+    rival  1435       66  0.25   2.14    1.02
+    rival  1443       74  0.23   2.06    1.46
+
+    Zed.txt: rings 1 to 84. Dated 1487.
+    axe.txt: rings 1 to 84, joined at t = 999.00. Dated 1487.
+
+    Group 2
+    Undated: there's too little to compare.
+    A date needs an overlap of 50 rings, over which both detrended series vary.
+
+    Timber: 49 rings. Reference: 1370 to 1529.
+
+    peg.txt: rings 1 to 49. Undated: there's too little to compare.
+    """
+  expect run_command(["axe.txt", "Zed.txt", "peg.txt", "reference.txt"]) == undated(expected)
 }

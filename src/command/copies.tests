@@ -47,6 +47,17 @@ test "of several pairs of copies, the first in byte order is named" {
     == refused("{pair}: their widths are the same")
 }
 
+test "the first name that has a copy is named, though another pair is complete sooner" {
+  names = write_files([
+    ("d.txt", "1.50\n2.0\n"),
+    ("c.txt", "3\n4\n"),
+    ("b.txt", "3\n4\n"),
+    ("a.txt", "1.5\n2\n"),
+    ("oak.txt", "1400 1.2\n"),
+  ])
+  expect run_command(names) == refused("a.txt and d.txt: their widths are the same")
+}
+
 test "copies are judged only once every file has been read without fault" {
   Fs.files["copy"] = Fs.files["beam"]
   Fs.files["padded"] = copy "1200 1\n1201 0\n".bytes
@@ -56,4 +67,9 @@ test "copies are judged only once every file has been read without fault" {
     (["padded"], "padded: line 2: the last width can't be 0. Remove the padding"),
   )
   expect run_command(["beam", "copy"] + others) == refused(message)
+}
+
+test "a year that a reference skips is named before its padding, and before copies" {
+  names = write_files([("a.txt", "1\n2\n"), ("b.txt", "1\n2\n"), ("oak.txt", "1399 0\n1401 1.2\n")])
+  expect run_command(names) == refused("oak.txt: line 2: expected the year 1400, but found 1401")
 }

@@ -42,6 +42,23 @@ test "an undated timber exits with 1, and says why" {
   expect ran.exit_code == 1 and ran.lines()[0] == "Undated: {why}."
 }
 
+test "a miscounted plate's report names the year that its outer rings fit" {
+  expected = """
+    Undated: a ring may have been missed or counted twice.
+    The best match is 1499, but the last 35 rings compared fit 1500 better.
+
+    Timber: 139 rings. Reference: 1330 to 1520.
+
+           year  overlap     r     t  rank t
+    best   1499      139  0.51  6.97    7.10
+    rival  1500      139  0.35  4.50    4.25
+    rival  1537      122  0.21  2.38    2.26
+    rival  1409       80  0.25  2.37    2.38
+    rival  1573       86  0.25  2.37    2.07
+    """
+  expect run_command(write_files(examples.miscounted_plate())) == undated(expected)
+}
+
 test "the sample beam is undated if a second core follows it" {
   beam = sample_beam + ["# second core"] + sample_beam.last_items(30)
   expected = """

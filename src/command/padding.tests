@@ -68,3 +68,8 @@ test "a reference is refused if zeros pad its end, where they would hide the Unc
     write_samples(beam, sample_reference_until(1465) + zeros_in(1466, 1529) + ["# end"])
   ) == refused("reference.txt: line 161: the last width can't be 0. Remove the padding")
 }
+
+test "a bad line is named before the padding and the end mark around it" {
+  expect run_command(write_samples(["0", "1.5", "#N/A", "0.8", "999"], ["1370 1.0"]))
+    == refused("beam.txt: line 3: expected a width, or a comment with a space after its #")
+}

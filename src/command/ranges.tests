@@ -1,7 +1,7 @@
 // --from and --to: for one timber, for a building, and then the options that are refused.
 import ../examples
 import ../main { CommandResult, dated, refused, run_command, undated }
-import ./lab { lab_files, write_files, write_samples }
+import ./lab { lab_files, sample_beam, sample_reference, write_files, write_samples }
 
 with Fs, Disk = lab_files()
 
@@ -81,6 +81,47 @@ test "a rival in the range's first year is still nearly tied" {
     rival  1277       80  0.39  3.81    2.77
     """
   expect run_command(["--from", "1199"] + names) == undated(expected)
+}
+
+// The sample reference, and then the sample beam's own first widths from 1530 on.
+fn reference_ending_with_beam(rings: Size) -> List<Text> {
+  sample_reference + List.filled_by(rings, at => "{1530 + at} {sample_beam[1 + at]}")
+}
+
+test "a longer convincing match outside the range withholds a date, and is named" {
+  names = write_samples(reference: reference_ending_with_beam(55))
+  expected = """
+    Undated: a longer match is convincing too.
+    1613 scores highest over 55 rings, but 1487 has t = 14.31 over 84.
+
+    Timber: 84 rings. Reference: 1370 to 1584. Range: 1600 onward.
+
+           year  overlap     r      t  rank t
+    best   1613       55  0.96  26.14   21.60
+    rival  1606       62  0.09   0.74    0.39
+    rival  1605       63  0.08   0.65    0.56
+    rival  1618       50  0.08   0.60    0.20
+    rival  1602       66  0.07   0.56    0.81
+    """
+  expect run_command(["--from", "1600"] + names) == undated(expected)
+}
+
+test "a range doesn't overrule the old module's year, though that's outside it" {
+  names = write_samples(reference: reference_ending_with_beam(84))
+  expected = """
+    Undated: the old module disagrees.
+    The best match is 1487, but the old module gives 1613.
+
+    Timber: 84 rings. Reference: 1370 to 1613. Range: 1450 to 1500.
+
+           year  overlap     r      t  rank t
+    best   1487       84  0.84  14.31   14.35
+    rival  1467       84  0.19   1.76    1.35
+    rival  1498       84  0.17   1.63    1.94
+    rival  1453       84  0.16   1.52    1.29
+    rival  1473       84  0.16   1.47    0.09
+    """
+  expect run_command(["--from", "1450", "--to", "1500"] + names) == undated(expected)
 }
 
 test "a range may start in a negative year, and end past the reference" {
