@@ -114,30 +114,6 @@ test "rings that were missed or counted twice don't move the date" {
   expect wrong == [(0, 90, 1335), (0, 90, 1335)]
 }
 
-test "missed rings give a wrong date just as often as README.md says" {
-  set_time_limit(120s)
-  (missed, rings_beyond, expected) = each(
-    (1, 10, 248),
-    (1, 30, 30),
-    (1, 60, 1),
-    (3, 10, 263),
-    (3, 30, 58),
-    (3, 60, 4),
-    (11, 10, 287),
-    (11, 30, 172),
-    (11, 60, 34),
-  )
-
-  var wrong = 0
-  for forest in 0..300 {
-    timber = timber_widths(forest, 1450, 150, noise: 0.2)
-    miscounted = timber[..150 - rings_beyond - missed] + timber[150 - rings_beyond..]
-    if year_of(miscounted, reference_widths(forest)) is some(year) and year != 1450 { wrong += 1 }
-  }
-
-  expect wrong == expected
-}
-
 test "a missed outer ring is reported with the year that the rings beyond it fit" {
   last_year = each(1450, 1599, 1610)
   timber = timber_widths(1, last_year, 200)

@@ -22,17 +22,30 @@ pub fn reference_widths(forest: Int) -> List<Width> {
   List.filled_by(years, at => growth(forest, reference_first_year + at).exp().round_to(3))
 }
 
-// Widths in millimeters, which narrow as the tree ages. `noise` is how much the tree goes its own
-// way: at 0.2, that counts for about as much as the weather does.
-pub fn timber_widths(forest: Int, last_year: Int, rings: Size, noise: F64 = 0.1) -> List<Width> {
-  var rng = random.stream(-1 - forest, last_year), widths = List<Width>()
+// Widths in millimeters, which narrow as the tree ages. `growth_in` gives the part of a year's
+// growth that it shares with other trees. `noise` is how much it goes its own way: at 0.2, that
+// counts for about as much as the weather does.
+fn tree_widths(
+  take rng: random.Rng,
+  last_year: Int,
+  rings: Size,
+  noise: F64,
+  growth_in: fn(Int) -> F64,
+) -> List<Width> {
+  var widths = List<Width>()
   for age in 0..rings {
     year = last_year - (rings - 1 - age)
     trend = 1.0 + 3.0 * (F64(-age) / 40.0).exp()
-    widths.push((trend * (growth(forest, year) + noise * rng.normal()).exp()).round_to(2))
+    widths.push((trend * (growth_in(year) + noise * rng.normal()).exp()).round_to(2))
   }
 
   widths
+}
+
+// A timber that follows only the forest's weather, apart from its own noise.
+pub fn timber_widths(forest: Int, last_year: Int, rings: Size, noise: F64 = 0.1) -> List<Width> {
+  rng = random.stream(-1 - forest, last_year)
+  tree_widths(rng, last_year, rings, noise, year => growth(forest, year))
 }
 
 // One of a building's timbers, which all come from one stand of the forest. They share ups and
@@ -44,15 +57,10 @@ pub fn stand_widths(
   rings: Size,
   noise: F64 = 0.1,
 ) -> List<Width> {
-  var rng = random.stream(-1 - forest, -1 - tree), widths = List<Width>()
-  for age in 0..rings {
-    year = last_year - (rings - 1 - age)
-    trend = 1.0 + 3.0 * (F64(-age) / 40.0).exp()
-    local = 0.25 * weather(forest + 1_000_000, year)
-    widths.push((trend * (growth(forest, year) + local + noise * rng.normal()).exp()).round_to(2))
-  }
-
-  widths
+  rng = random.stream(-1 - forest, -1 - tree)
+  tree_widths(rng, last_year, rings, noise, year => {
+    growth(forest, year) + 0.25 * weather(forest + 1_000_000, year)
+  })
 }
 
 pub fn chronology(widths: [Width]) -> Chronology {

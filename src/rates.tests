@@ -1,11 +1,75 @@
-// Measures README.md's rates of right and wrong dates for a building's timbers, alone and together,
-// and what the rule for outer rings catches and costs.
+// Measures README.md's rates of right and wrong dates: for one timber with a miscount or a second
+// core, for sound timbers, and for a building's timbers, alone and together.
 import random
 import ./building { date_group }
 import ./dating { Outcome, date }
 import ./groups { Timber, form_groups }
 import ./made_up { chronology, reference_widths, stand_widths, timber_widths }
-import ./series { Series }
+import ./series { Series, Width }
+
+fn outcome_in(forest: Int, timber: [Width]) -> Outcome {
+  date(Series.detrend(timber), chronology(reference_widths(forest))).outcome
+}
+
+test "missed rings give a wrong date just as often as README.md says" {
+  set_time_limit(120s)
+  (missed, rings_beyond, expected) = each(
+    (1, 10, 248),
+    (1, 30, 30),
+    (1, 60, 1),
+    (3, 10, 263),
+    (3, 30, 58),
+    (3, 60, 4),
+    (11, 10, 287),
+    (11, 30, 172),
+    (11, 60, 34),
+  )
+
+  var wrong = 0
+  for forest in 0..300 {
+    timber = timber_widths(forest, 1450, 150, noise: 0.2)
+    miscounted = timber[..150 - rings_beyond - missed] + timber[150 - rings_beyond..]
+    if outcome_in(forest, miscounted) is :dated(best) and best.year != 1450 { wrong += 1 }
+  }
+
+  expect wrong == expected
+}
+
+test "a second core gets a wrong date, or is caught, just as often as README.md says" {
+  set_time_limit(120s)
+  (second, expected) = each(
+    (10, [266, 7]),
+    (20, [236, 26]),
+    (30, [151, 85]),
+    (40, [95, 132]),
+    (60, [87, 128]),
+    (100, [61, 85]),
+  )
+
+  var wrong = 0, caught = 0
+  for forest in 0..300 {
+    widths =
+      timber_widths(forest, 1450, 150, noise: 0.2) + timber_widths(forest, 1450, second, noise: 0.2)
+    outcome = outcome_in(forest, widths)
+    if outcome is :dated(best) and best.year != 1450 { wrong += 1 }
+    if outcome is :ill_fitting(_) { caught += 1 }
+  }
+
+  expect [wrong, caught] == expected
+}
+
+test "sound timbers lose their dates to their outer rings just as often as README.md says" {
+  set_time_limit(120s)
+  (noise, expected) = each((0.2, [2991, 0]), (0.3, [2577, 6]))
+  var kept = 0, lost = 0
+  for forest in 0..3000 {
+    outcome = outcome_in(forest, timber_widths(forest, 1450, 150, noise))
+    if outcome is :dated(best) and best.year == 1450 { kept += 1 }
+    if outcome is :ill_fitting(_) { lost += 1 }
+  }
+
+  expect [kept, lost] == expected
+}
 
 const buildings = 200
 
@@ -87,41 +151,4 @@ test "a building with one miscounted timber is dated just as often as README.md 
 test "so is a building whose longest timber is the miscounted one" {
   set_time_limit(120s)
   expect measure(:ring_missed_in_longest(30)) == ([0, 19, 0, 22], [490, 0, 807, 0])
-}
-
-test "a second core gets a wrong date, or is caught, just as often as README.md says" {
-  set_time_limit(120s)
-  (second, expected) = each(
-    (10, [266, 7]),
-    (20, [236, 26]),
-    (30, [151, 85]),
-    (40, [95, 132]),
-    (60, [87, 128]),
-    (100, [61, 85]),
-  )
-
-  var wrong = 0, caught = 0
-  for forest in 0..300 {
-    widths =
-      timber_widths(forest, 1450, 150, noise: 0.2) + timber_widths(forest, 1450, second, noise: 0.2)
-    outcome = date(Series.detrend(widths), chronology(reference_widths(forest))).outcome
-    if outcome is :dated(best) and best.year != 1450 { wrong += 1 }
-    if outcome is :ill_fitting(_) { caught += 1 }
-  }
-
-  expect [wrong, caught] == expected
-}
-
-test "sound timbers lose their dates to their outer rings just as often as README.md says" {
-  set_time_limit(120s)
-  (noise, expected) = each((0.2, [2991, 0]), (0.3, [2577, 6]))
-  var kept = 0, lost = 0
-  for forest in 0..3000 {
-    timber = Series.detrend(timber_widths(forest, 1450, 150, noise))
-    outcome = date(timber, chronology(reference_widths(forest))).outcome
-    if outcome is :dated(best) and best.year == 1450 { kept += 1 }
-    if outcome is :ill_fitting(_) { lost += 1 }
-  }
-
-  expect [kept, lost] == expected
 }

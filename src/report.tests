@@ -43,12 +43,16 @@ test "the best match is shown beside its rivals" {
   ]
 }
 
+fn flat(rings: Size) -> Series { Series.detrend(List<Width>.filled(rings, 1.0)) }
+
+fn reference_until(last_year: Int) -> Chronology {
+  Chronology { first_year: i32(last_year - 99), series: flat(100) }
+}
+
 // The report on a timber of 2,000 rings, against a reference of 100 years.
 fn report_lines(outcome: Outcome, last_year: Int) -> List<Text> {
-  timber = Series.detrend(List<Width>.filled(2000, 1.0))
-  series = Series.detrend(List<Width>.filled(100, 1.0))
-  reference = Chronology { first_year: i32(last_year - 99), series }
-  report(timber, reference, Finding { outcome, ranked: [best] }).lines().map(line => "{line}")
+  finding = Finding { outcome, ranked: [best] }
+  report(flat(2000), reference_until(last_year), finding).lines().map(line => "{line}")
 }
 
 test "a date says how many rings lie past the reference's end, just when some do" (
@@ -83,12 +87,6 @@ test "an undated timber has no such line, though its best match runs past the en
     :disputed(best, 1449),
   )
   expect not report_lines(outcome, 1440).any(line => line.contains("Unchecked"))
-}
-
-fn flat(rings: Size) -> Series { Series.detrend(List<Width>.filled(rings, 1.0)) }
-
-fn reference_until(last_year: Int) -> Chronology {
-  Chronology { first_year: i32(last_year - 99), series: flat(100) }
 }
 
 // A timber of 2,000 rings.
