@@ -1,7 +1,8 @@
 // Dates a group of a building's timbers, first by its mean and then one timber at a time.
-import ./dating { Finding, Outcome, date, date_member, outer_rings_fit }
+import ./dating { Finding, date, date_member, outer_rings_fit }
 import ./groups { Group, Member }
 import ./legacy { Legacy }
+import ./outcomes { Outcome }
 import ./series { Series }
 import ./sliding { Chronology }
 import ./years { YearRange, all_years, is_within }

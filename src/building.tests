@@ -88,7 +88,7 @@ test "a range applies to each member of a dated group, and never overrules the o
     if year < 1460 {
       expect answer.outcome == :undated(:outside_range(year))
     } else if year == 1475 {  // The old module still sees this one's chance match.
-      expect answer.outcome is :disputed(Match { year: 1475, .. }, some(1459))
+      expect answer.outcome is :undated(:disputed(Match { year: 1475, .. }, some(1459)))
     } else {
       expect answer.outcome is :dated(own) and own.year == year
     }
@@ -123,7 +123,7 @@ test "a mean whose outer rings don't fit is undated, and its members get their o
     Timber { name: "sound", series: Series.detrend(stand_widths(1, 3, 1440, 240)) },
   ]
   [finding] = findings(timbers, chronology(reference_widths(1))) else panic("they make one group")
-  expect finding.mean.outcome is :ill_fitting(Match { year: 1505, .. })
-  expect finding.answers[0].outcome is :ill_fitting(Match { year: 1505, .. })
+  expect finding.mean.outcome is :undated(:ill_fitting(Match { year: 1505, .. }))
+  expect finding.answers[0].outcome is :undated(:ill_fitting(Match { year: 1505, .. }))
   expect finding.answers[1].outcome is :dated(Match { year: 1440, .. })
 }

@@ -1,9 +1,10 @@
 // Dates a timber, and checks the answer against the old module.
-import ./judging { Doubt, in_range, is_ranked, judge, judge_member, ranking }
+import ./judging { in_range, is_ranked, judge, judge_member, ranking }
 import ./legacy { Legacy }
+import ./outcomes { Outcome }
 import ./series { Series }
 import ./sliding { Chronology, Match, can_be_scored, outer_correlation, outer_r, slide }
-import ./slips { Slip, find_slip, has_slip, is_slip }
+import ./slips { find_slip, has_slip, is_slip }
 import ./years { YearRange, all_years, is_within }
 
 // A second core in a timber's file only adds years to the first one's match. So this many of the
@@ -11,18 +12,19 @@ import ./years { YearRange, all_years, is_within }
 pub const outer_rings = 40
 const min_outer_r = 0.1
 
-pub type Outcome =
-  | dated(best: Match)
-  | undated(Doubt)
-  | slipped(best: Match, slip: Slip)
-  | ill_fitting(best: Match)               // The outer rings don't follow the reference there.
-  | disputed(best: Match, old_year: Int?)  // The old module gives another year, or none.
-
 pub data Finding { outcome: Outcome, ranked: List<Match> }
 
 // README.md's rule, with its own figures: the last 40 rings compared follow the reference.
 pub spec fn outer_rings_fit(timber: Series, reference: Chronology, year: Int) -> Bool {
   outer_r(timber, reference, year, 40) is some(r) and r >= 0.1
+}
+
+// What the scores alone said, before `confirm` checked a match that had won.
+spec fn before_checks(outcome: Outcome) -> Outcome {
+  match outcome {
+    :undated(:slipped(best, _) | :ill_fitting(best) | :disputed(best, _)) => :dated(best)
+    else => outcome
+  }
 }
 
 pub fn date(timber: Series, reference: Chronology, range: YearRange = all_years) -> Finding {
@@ -50,24 +52,22 @@ pub fn date(timber: Series, reference: Chronology, range: YearRange = all_years)
 
   // A winner is only held back if its outer rings have slipped or don't fit, or the old module
   // differs.
-  claim if result.outcome is :undated(doubt) {
-    judge(slide(timber, reference), range) == :undated(doubt)
+  claim judge(slide(timber, reference), range) == before_checks(result.outcome)
+  claim if result.outcome is :undated(:slipped(best, slip)) {
+    find_slip(year: best.year) returned some(slip)
   }
 
-  claim if result.outcome is :slipped(best, _) | :ill_fitting(best) | :disputed(best, _) {
-    judge(slide(timber, reference), range) == :dated(best)
-  }
-
-  claim if result.outcome is :slipped(best, slip) { find_slip(year: best.year) returned some(slip) }
-  claim if result.outcome is :slipped(best, slip) {
+  claim if result.outcome is :undated(:slipped(best, slip)) {
     is_slip(timber, reference, best.year, slip.year, slip.rings)
   }
 
-  claim if result.outcome is :ill_fitting(best) {
+  claim if result.outcome is :undated(:ill_fitting(best)) {
     not outer_rings_fit(timber, reference, best.year)
   }
 
-  claim if result.outcome is :disputed(best, year) { old_year returned year and year != best.year }
+  claim if result.outcome is :undated(:disputed(best, year)) {
+    old_year returned year and year != best.year
+  }
 
   // Just the positions in the range are listed, with the overlaps and scores that they have with no
   // range. They run from the highest t-value down, and a date comes first.
@@ -76,12 +76,7 @@ pub fn date(timber: Series, reference: Chronology, range: YearRange = all_years)
     slide(timber, reference).filter(found => is_within(found.year, range)),
   )
   claim is_ranked(result.ranked)
-  claim if result.outcome is :dated(best)
-      | :slipped(best, _)
-      | :ill_fitting(best)
-      | :disputed(best, _) {
-    result.ranked.first() == best
-  }
+  claim if before_checks(result.outcome) is :dated(best) { result.ranked.first() == best }
 
   matches = slide(timber, reference)
   outcome: Outcome = match judge(matches, range) {
@@ -111,19 +106,16 @@ pub fn date_member(
   }
 
   // It's only held back for a reason that's true.
-  claim if result is :undated(doubt) {
-    judge_member(slide(timber, reference), group_year, range) == :undated(doubt)
-  }
-
-  claim if result is :slipped(best, slip) {
+  claim judge_member(slide(timber, reference), group_year, range) == before_checks(result)
+  claim if result is :undated(:slipped(best, slip)) {
     best.year == group_year and is_slip(timber, reference, best.year, slip.year, slip.rings)
   }
 
-  claim if result is :ill_fitting(best) {
+  claim if result is :undated(:ill_fitting(best)) {
     best.year == group_year and not outer_rings_fit(timber, reference, best.year)
   }
 
-  claim if result is :disputed(best, year) {
+  claim if result is :undated(:disputed(best, year)) {
     best.year == group_year and old_year returned year and year != best.year
   }
 
@@ -136,11 +128,11 @@ pub fn date_member(
 // These checks ignore the range. A miscount can move a match into it, and the old module's year
 // may have been published even if it's outside.
 fn confirm(timber: Series, reference: Chronology, best: Match) -> Outcome {
-  if find_slip(timber, reference, best.year) is some(slip) { return :slipped(best, slip) }
+  if find_slip(timber, reference, best.year) is some(slip) { return :undated(:slipped(best, slip)) }
   outer_fit = outer_correlation(timber, reference, best.year, outer_rings)
-  if not (outer_fit is some(r) and r >= min_outer_r) { return :ill_fitting(best) }
+  if not (outer_fit is some(r) and r >= min_outer_r) { return :undated(:ill_fitting(best)) }
   year = old_year(timber, reference)
-  if year == best.year { :dated(best) } else { :disputed(best, year) }
+  if year == best.year { :dated(best) } else { :undated(:disputed(best, year)) }
 }
 
 // This is the program's only use of the old sliding correlation.

@@ -2,6 +2,7 @@ import ./legacy { OldDate }
 import ./made_up { chronology, reference_first_year, reference_widths, timber_widths }
 import ./plain
 import ./series { Width }
+import ./slips { Slip }
 
 fn outcome_of(timber: [Width], reference: [Width], range: YearRange = all_years) -> Outcome {
   date(Series.detrend(timber), chronology(reference), range).outcome
@@ -24,7 +25,7 @@ test "old and new both put a sound timber in its true year" (forest: u8, end: u8
 
   // Chance withholds about 1 of these dates in 4,000, in the two ways that are shown below.
   outcome = outcome_of(timber, reference)
-  expect outcome is :dated(best) | :slipped(best, _) | :undated(:longer_rival(best, _))
+  expect outcome is :dated(best) | :undated(:slipped(best, _) | :longer_rival(best, _))
     and best.year == year
 }
 
@@ -39,7 +40,7 @@ test "a thousand sound timbers all get their true years" {
 
 test "a sound timber loses its date if its last rings happen to fit another year" {
   outcome = outcome_of(timber_widths(64, 1573, 96), reference_widths(64))
-  expect outcome is :slipped(Match { year: 1573, .. }, Slip { rings: 15, year: 1583 })
+  expect outcome is :undated(:slipped(Match { year: 1573, .. }, Slip { rings: 15, year: 1583 }))
 }
 
 test "a sound timber loses its date if a longer overlap happens to be convincing" {
@@ -57,10 +58,10 @@ test "a noisy timber gets its true year or none, and the old module never disput
         expect best.year == year
         dated += 1
       }
+      :undated(:slipped(best, _)) => panic("{best.year} was taken for a miscount")
+      :undated(:ill_fitting(best)) => panic("{best.year} was taken for two cores")
+      :undated(:disputed(best, other)) => panic("{best.year} was disputed, with {other else 0}")
       :undated(_) => {}
-      :slipped(best, _) => panic("{best.year} was taken for a miscount")
-      :ill_fitting(best) => panic("{best.year} was taken for two cores")
-      :disputed(best, other) => panic("{best.year} was disputed, with {other else 0}")
     }
   }
 
@@ -118,14 +119,18 @@ test "a missed outer ring is reported with the year that the rings beyond it fit
   last_year = each(1450, 1599, 1610)
   timber = timber_widths(1, last_year, 200)
   outcome = outcome_of(timber[..160] + timber[161..], reference_widths(1))
-  expect outcome is :slipped(best, slip) and best.year == last_year - 1 and slip.year == last_year
+  expect outcome is :undated(:slipped(best, slip))
+    and best.year == last_year - 1
+    and slip.year == last_year
 }
 
 test "up to ten rings that were missed or repeated together are reported too" {
   missed = each(-10, -3, 3, 4, 7, 10)
   timber = timber_widths(1, 1450, 200)
   outcome = outcome_of(timber[..160 - missed] + timber[160..], reference_widths(1))
-  expect outcome is :slipped(best, slip) and best.year == 1450 - missed and slip.year == 1450
+  expect outcome is :undated(:slipped(best, slip))
+    and best.year == 1450 - missed
+    and slip.year == 1450
 }
 
 test "a missed inner ring leaves the outermost ring's date standing" {
@@ -161,7 +166,7 @@ test "no date is given if the old module is one year off, or has none" {
   year = each<Int?>(1449, 1451, none)
   Legacy.date.answer_next(year.map(given => OldDate { year: given, t: 9.0 }))
   outcome = outcome_of(timber_widths(1, 1450, 100), reference_widths(1))
-  expect outcome is :disputed(best, other) and best.year == 1450 and other == year
+  expect outcome is :undated(:disputed(best, other)) and best.year == 1450 and other == year
 }
 
 test "a range settles a near tie, but only for the year that the old module gives" {
@@ -169,7 +174,7 @@ test "a range settles a near tie, but only for the year that the old module give
   timber = timber_widths(1, 1350, 100)
   expect outcome_of(timber, half + half, YearRange { to: 1549 }) is :dated(Match { year: 1350, .. })
   expect outcome_of(timber, half + half, YearRange { from: 1351 })
-    is :disputed(Match { year: 1550, .. }, some(1350))
+    is :undated(:disputed(Match { year: 1550, .. }, some(1350)))
 }
 
 test "a miscount is found even if the outer rings fit a year outside the range" {
@@ -177,7 +182,7 @@ test "a miscount is found even if the outer rings fit a year outside the range" 
   timber = timber_widths(1, 1450, 200)
   range = YearRange { from: i32(1450 - missed), to: i32(1450 - missed) }
   expect outcome_of(timber[..160 - missed] + timber[160..], reference_widths(1), range)
-    is :slipped(_, Slip { year: 1450, .. })
+    is :undated(:slipped(_, Slip { year: 1450, .. }))
 }
 
 test "a short overlap isn't dated by a range that leaves out the true long match" {
@@ -226,14 +231,14 @@ test "a member that's too weak alone is still checked for a miscount" {
   reference = reference_widths(2)
   expect outcome_of(timber, reference) is :undated(:weak(Match { year: 1449, .. }))
   expect date_member(Series.detrend(timber), chronology(reference), 1449)
-    is :slipped(_, Slip { year: 1450, .. })
+    is :undated(:slipped(_, Slip { year: 1450, .. }))
 }
 
 test "a member isn't dated if the old module is one year off, or has none" {
   year = each<Int?>(1449, 1451, none)
   Legacy.date.answer_next(year.map(given => OldDate { year: given, t: 9.0 }))
   outcome = member_outcome(timber_widths(1, 1450, 100, noise: 0.35), 1450)
-  expect outcome is :disputed(best, other) and best.year == 1450 and other == year
+  expect outcome is :undated(:disputed(best, other)) and best.year == 1450 and other == year
 }
 
 // A timber of 1450, and then another core of its outer rings.
@@ -266,7 +271,7 @@ test "a winner is withheld just if the plain version finds that its outer rings 
     if outcome is :dated(best) {
       expect plainly_fits(timber, reference, best.year)
       dated += 1
-    } else if outcome is :ill_fitting(best) {
+    } else if outcome is :undated(:ill_fitting(best)) {
       expect not plainly_fits(timber, reference, best.year)
       withheld += 1
     }
@@ -279,7 +284,7 @@ test "outer rings don't fit if either series doesn't vary there" {
   var timber = timber_widths(1, 1450, 200), reference = copy reference_widths(1)[..251]
   edit flattened = if each(true, false) { timber } else { reference }
   for at in flattened.size - 45..flattened.size { flattened[at] = 1.0 }
-  expect outcome_of(timber, reference) is :ill_fitting(Match { year: 1450, .. })
+  expect outcome_of(timber, reference) is :undated(:ill_fitting(Match { year: 1450, .. }))
 }
 
 test "outer rings that don't fit are blamed after a miscount, and before the old module" {
@@ -287,14 +292,15 @@ test "outer rings that don't fit are blamed after a miscount, and before the old
   miscounted = Series.detrend(widths[..150] + widths[151..])
   reference = chronology(reference_widths(1))
   expect not plainly_fits(miscounted, reference, 1449)
-  expect date(miscounted, reference).outcome is :slipped(Match { year: 1449, .. }, _)
-  expect outcome_of(two_cores(1, 35), reference_widths(1)) is :ill_fitting(Match { year: 1485, .. })
+  expect date(miscounted, reference).outcome is :undated(:slipped(Match { year: 1449, .. }, _))
+  expect outcome_of(two_cores(1, 35), reference_widths(1))
+    is :undated(:ill_fitting(Match { year: 1485, .. }))
   expect Legacy.date never called
 }
 
 test "neither a range nor a group gives a date that the outer rings don't fit" {
   timber = two_cores(1, 35)
   expect outcome_of(timber, reference_widths(1), YearRange { from: 1485, to: 1485 })
-    is :ill_fitting(Match { year: 1485, .. })
-  expect member_outcome(timber, 1485) is :ill_fitting(Match { year: 1485, .. })
+    is :undated(:ill_fitting(Match { year: 1485, .. }))
+  expect member_outcome(timber, 1485) is :undated(:ill_fitting(Match { year: 1485, .. }))
 }

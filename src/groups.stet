@@ -65,8 +65,8 @@ fn Group.grow(edit self, edit remaining: List<Timber>) {
         :dated(found) => if not (winner is some((_, best)) and best.t >= found.t) {
           winner = (at, found)
         }
-        :slipped(_, _) => miscounted.push(timber.name)
-        :undated(_) | :ill_fitting(_) | :disputed(_, _) => {}
+        :undated(:slipped(_, _)) => miscounted.push(timber.name)
+        :undated(_) => {}
       }
     }
 

@@ -110,7 +110,7 @@ test "a timber doesn't join where its outer rings don't fit, and isn't listed as
     timber_of("b", stand_widths(1, 2, 1450, 120) + stand_widths(1, 3, 1450, 40)),
   ]
   expect date(timbers[1].series, Chronology { first_year: 1301, series: timbers[0].series }).outcome
-    is :ill_fitting(Match { year: 1490, .. })
+    is :undated(:ill_fitting(Match { year: 1490, .. }))
   groups = form_groups(timbers)
   expect names(groups) == ["a", "b"] and groups[0].kept_out.is_empty()
 }
@@ -159,8 +159,11 @@ fn plain_groups(timbers: [Timber], edit cleared: Int) -> List<Group> {
       var passed = List<PlainMember>()
       for timber in timbers.filter(timber => not placed.has(timber.name)) {
         outcome = date(timber.series, plain_mean(members)).outcome
-        if is_miscounted.get(timber.name) == true and outcome is not :slipped(_, _) { cleared += 1 }
-        is_miscounted[timber.name] = outcome is :slipped(_, _)
+        if is_miscounted.get(timber.name) == true and outcome is not :undated(:slipped(_, _)) {
+          cleared += 1
+        }
+
+        is_miscounted[timber.name] = outcome is :undated(:slipped(_, _))
         if outcome is :dated(best) {
           passed.push(PlainMember { timber, last_year: best.year, joined_at: best.t })
         }

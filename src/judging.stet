@@ -1,4 +1,5 @@
 // Decides whether the matches give a date. README.md explains the thresholds.
+import ./outcomes { Outcome }
 import ./sliding { Match, Score, is_in_year_order, min_overlap }
 import ./years { YearRange, all_years, is_within }
 
@@ -11,16 +12,6 @@ pub const near_tie_percent = 75
 // A rival is longer if its overlap is more than this much of the best match's. A few more rings
 // don't count, since a very long match has faint echoes in the years beside it.
 const longer_percent = 110
-
-pub type Verdict = dated(best: Match) | undated(Doubt)
-
-pub type Doubt =
-  | nothing_scored
-  | weak(best: Match)
-  | near_tie(best: Match, rival: Match)
-  | longer_rival(best: Match, rival: Match)
-  | differs_from_group(best: Match, group_year: Int)
-  | outside_range(group_year: Int)
 
 fn is_convincing(found: Match) -> Bool {
   found.overlap >= min_overlap and found.t >= min_t and found.rank_t >= min_rank_t
@@ -55,7 +46,7 @@ spec fn scores_highest(best: Match, matches: [Match], range: YearRange) -> Bool 
 }
 
 // `matches` includes the years outside the range, since one of them may be a longer rival.
-pub fn judge(matches: [Match], range: YearRange = all_years) -> Verdict {
+pub fn judge(matches: [Match], range: YearRange = all_years) -> Outcome {
   // A match gives the date if it clearly wins, and not otherwise.
   claim if result is :dated(best) { matches.has(best) and convinces(best) }
   claim if result is :dated(best) {
@@ -92,10 +83,10 @@ pub fn judge(matches: [Match], range: YearRange = all_years) -> Verdict {
       and matches.has(rival)
       and convinces(rival)
       and rival.overlap * 10 > best.overlap * 11
-    :undated(:differs_from_group(_, _) | :outside_range(_)) => false
+    :undated(_) => false
   }
 
-  // Whatever the verdict, the match that it calls the best has the highest t-value in the range.
+  // Whatever the outcome, the match that it calls the best has the highest t-value in the range.
   claim if result is :dated(best)
       | :undated(:weak(best) | :near_tie(best, _) | :longer_rival(best, _)) {
     scores_highest(best, matches, range)
@@ -113,11 +104,11 @@ pub fn judge(matches: [Match], range: YearRange = all_years) -> Verdict {
 
 // Judges a member of a dated group, which gives it `group_year`. The group makes up for weak
 // evidence and settles a near tie, but only for the member's own best match.
-pub fn judge_member(matches: [Match], group_year: Int, range: YearRange = all_years) -> Verdict {
+pub fn judge_member(matches: [Match], group_year: Int, range: YearRange = all_years) -> Outcome {
   // A year that's outside the range comes before any other reason.
   claim (result is :undated(:outside_range(_))) == not is_within(group_year, range)
 
-  // The verdict is about the match that would head the member's own table.
+  // The outcome is about the match that would head the member's own table.
   claim if result is :dated(best)
       | :undated(:differs_from_group(best, _) | :longer_rival(best, _)) {
     ranking(in_range(matches, range)).first() == best
@@ -138,7 +129,7 @@ pub fn judge_member(matches: [Match], group_year: Int, range: YearRange = all_ye
       and matches.has(rival)
       and convinces(rival)
       and rival.overlap * 10 > best.overlap * 11
-    :undated(:weak(_) | :near_tie(_, _)) => false
+    :undated(_) => false
   }
 
   if not range.has(group_year) { return :undated(:outside_range(group_year)) }
@@ -148,7 +139,7 @@ pub fn judge_member(matches: [Match], group_year: Int, range: YearRange = all_ye
   unless_longer_rival(best, matches)
 }
 
-fn unless_longer_rival(best: Match, matches: [Match]) -> Verdict {
+fn unless_longer_rival(best: Match, matches: [Match]) -> Outcome {
   rivals = matches.filter(other => is_longer_and_convincing(best, other))
   if ranking(rivals).first() is some(rival) { return :undated(:longer_rival(best, rival)) }
   :dated(best)

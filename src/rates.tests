@@ -2,9 +2,10 @@
 // core, for sound timbers, and for a building's timbers, alone and together.
 import random
 import ./building { date_group }
-import ./dating { Outcome, date }
+import ./dating { date }
 import ./groups { Timber, form_groups }
 import ./made_up { chronology, reference_widths, stand_widths, timber_widths }
+import ./outcomes { Outcome }
 import ./series { Series, Width }
 
 fn outcome_in(forest: Int, timber: [Width]) -> Outcome {
@@ -52,7 +53,7 @@ test "a second core gets a wrong date, or is caught, just as often as README.md 
       timber_widths(forest, 1450, 150, noise: 0.2) + timber_widths(forest, 1450, second, noise: 0.2)
     outcome = outcome_in(forest, widths)
     if outcome is :dated(best) and best.year != 1450 { wrong += 1 }
-    if outcome is :ill_fitting(_) { caught += 1 }
+    if outcome is :undated(:ill_fitting(_)) { caught += 1 }
   }
 
   expect [wrong, caught] == expected
@@ -65,7 +66,7 @@ test "sound timbers lose their dates to their outer rings just as often as READM
   for forest in 0..3000 {
     outcome = outcome_in(forest, timber_widths(forest, 1450, 150, noise))
     if outcome is :dated(best) and best.year == 1450 { kept += 1 }
-    if outcome is :ill_fitting(_) { lost += 1 }
+    if outcome is :undated(:ill_fitting(_)) { lost += 1 }
   }
 
   expect [kept, lost] == expected

@@ -1,8 +1,9 @@
 // Words a finding for the dater.
 import unicode
 import ./building { Answer, GroupFinding }
-import ./dating { Finding, Outcome, outer_rings }
-import ./judging { Doubt, min_rank_t, min_t, near_tie_percent }
+import ./dating { Finding, outer_rings }
+import ./judging { min_rank_t, min_t, near_tie_percent }
+import ./outcomes { Doubt, Outcome }
 import ./series { Series }
 import ./sliding { Chronology, Match, min_overlap }
 import ./years { YearRange, all_years }
@@ -58,11 +59,12 @@ fn member_line(answer: Answer, reference: Chronology) -> Text {
   member = answer.member
   var line = "{member.timber.name}: rings {member.first_ring()} to {member.last_ring}"
   if member.joined_at is some(t) { line.add(", joined at t = {t}") }
-  if answer.outcome is :dated(best) {
-    line.add(". Dated {best.year}.")
-    if unchecked(best.year, reference) is some(warning) { line.add(" {warning}") }
-  } else {
-    line.add(". {conclusion(answer.outcome).lines()[0]}")
+  match answer.outcome {
+    :dated(best) => {
+      line.add(". Dated {best.year}.")
+      if unchecked(best.year, reference) is some(warning) { line.add(" {warning}") }
+    }
+    :undated(doubt) => line.add(". Undated: {reason_for(doubt).summary}")
   }
 
   line
@@ -88,34 +90,59 @@ fn conclusion(outcome: Outcome) -> Text {
   match outcome {
     :dated(best) =>
       "Dated: the outermost measured ring grew in {best.year}.\nThe old module agrees."
-    :undated(doubt) => "Undated: {reason(doubt)}"
-    :slipped(best, slip) => "Undated: a ring may have been missed or counted twice.\n"
-      + "The best match is {best.year}, but the last {slip.rings} rings compared fit {slip.year} better."
-    :ill_fitting(best) => "Undated: the outer rings don't fit.\n"
-      + "The best match is {best.year}, "
-      + "but the last {outer_rings} rings compared don't follow the reference there."
-    :disputed(best, old_year) => "Undated: the old module disagrees.\n"
-      + "The best match is {best.year}, but the old module gives "
-      + if old_year is some(year) { "{year}." } else { "no year." }
+    :undated(doubt) => {
+      reason = reason_for(doubt)
+      "Undated: {reason.summary}" + if reason.detail is some(detail) { "\n{detail}" } else { "" }
+    }
   }
 }
 
-fn reason(doubt: Doubt) -> Text {
+// A member has only one line in its group's block, so it gets the summary without the detail.
+data Reason { summary: Text, detail: Text? = none }
+
+fn reason_for(doubt: Doubt) -> Reason {
   match doubt {
-    :nothing_scored => "there's too little to compare.\n"
-      + "A date needs an overlap of {min_overlap} rings, over which both detrended series vary."
-    :weak(best) => "the evidence is weak.\n"
-      + "The best match has t = {best.t} and rank t = {best.rank_t}. "
-      + "A date needs {min_t} and {min_rank_t}."
-    :near_tie(best, rival) => "{best.year} and {rival.year} are nearly tied.\n"
-      + "They have t = {best.t} and {rival.t}. "
-      + "A date needs every rival under {near_tie_percent}% of the best."
-    :longer_rival(best, rival) => "a longer match is convincing too.\n"
-      + "{best.year} scores highest over {best.overlap} rings, "
-      + "but {rival.year} has t = {rival.t} over {rival.overlap}."
-    :differs_from_group(best, group_year) =>
-      "the group gives {group_year}, but its own best match is {best.year}."
-    :outside_range(group_year) => "the group gives {group_year}, which is outside the range."
+    :outside_range(group_year) => Reason {
+      summary: "the group gives {group_year}, which is outside the range.",
+    }
+    :nothing_scored => Reason {
+      summary: "there's too little to compare.",
+      detail: "A date needs an overlap of {min_overlap} rings, "
+        + "over which both detrended series vary.",
+    }
+    :differs_from_group(best, group_year) => Reason {
+      summary: "the group gives {group_year}, but its own best match is {best.year}.",
+    }
+    :weak(best) => Reason {
+      summary: "the evidence is weak.",
+      detail: "The best match has t = {best.t} and rank t = {best.rank_t}. "
+        + "A date needs {min_t} and {min_rank_t}.",
+    }
+    :near_tie(best, rival) => Reason {
+      summary: "{best.year} and {rival.year} are nearly tied.",
+      detail: "They have t = {best.t} and {rival.t}. "
+        + "A date needs every rival under {near_tie_percent}% of the best.",
+    }
+    :longer_rival(best, rival) => Reason {
+      summary: "a longer match is convincing too.",
+      detail: "{best.year} scores highest over {best.overlap} rings, "
+        + "but {rival.year} has t = {rival.t} over {rival.overlap}.",
+    }
+    :slipped(best, slip) => Reason {
+      summary: "a ring may have been missed or counted twice.",
+      detail: "The best match is {best.year}, "
+        + "but the last {slip.rings} rings compared fit {slip.year} better.",
+    }
+    :ill_fitting(best) => Reason {
+      summary: "the outer rings don't fit.",
+      detail: "The best match is {best.year}, "
+        + "but the last {outer_rings} rings compared don't follow the reference there.",
+    }
+    :disputed(best, old_year) => Reason {
+      summary: "the old module disagrees.",
+      detail: "The best match is {best.year}, but the old module gives "
+        + if old_year is some(year) { "{year}." } else { "no year." },
+    }
   }
 }
 

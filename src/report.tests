@@ -24,15 +24,15 @@ test "each reason for leaving a timber undated is stated with its figures" {
     """
   expect conclusion(:undated(:differs_from_group(best, 1466)))
     == "Undated: the group gives 1466, but its own best match is 1450."
-  expect conclusion(:slipped(best, Slip { rings: 25, year: 1451 })) == """
+  expect conclusion(:undated(:slipped(best, Slip { rings: 25, year: 1451 }))) == """
     Undated: a ring may have been missed or counted twice.
     The best match is 1450, but the last 25 rings compared fit 1451 better.
     """
-  expect conclusion(:disputed(best, 1449)) == """
+  expect conclusion(:undated(:disputed(best, 1449))) == """
     Undated: the old module disagrees.
     The best match is 1450, but the old module gives 1449.
     """
-  expect conclusion(:disputed(best, none)).ends_with("the old module gives no year.")
+  expect conclusion(:undated(:disputed(best, none))).ends_with("the old module gives no year.")
 }
 
 test "the best match is shown beside its rivals" {
@@ -82,9 +82,9 @@ test "an undated timber has no such line, though its best match runs past the en
     :undated(:weak(best)),
     :undated(:near_tie(best, rival)),
     :undated(:longer_rival(best, rival)),
-    :slipped(best, Slip { rings: 25, year: 1451 }),
-    :ill_fitting(best),
-    :disputed(best, 1449),
+    :undated(:slipped(best, Slip { rings: 25, year: 1451 })),
+    :undated(:ill_fitting(best)),
+    :undated(:disputed(best, 1449)),
   )
   expect not report_lines(outcome, 1440).any(line => line.contains("Unchecked"))
 }
@@ -107,10 +107,10 @@ test "an undated member has the first line of its reason, and no count of unchec
     (:undated(:differs_from_group(best, 7)), "the group gives 7, but its own best match is 1450"),
     (:undated(:outside_range(1452)), "the group gives 1452, which is outside the range"),
     (
-      :slipped(best, Slip { rings: 25, year: 1451 }),
+      :undated(:slipped(best, Slip { rings: 25, year: 1451 })),
       "a ring may have been missed or counted twice",
     ),
-    (:disputed(best, 1449), "the old module disagrees"),
+    (:undated(:disputed(best, 1449)), "the old module disagrees"),
   )
   expect member_line(Answer { member: sill(), outcome }, reference_until(1440))
     == "old sill: rings 1201 to 3200, joined at t = 8.30. Undated: {why}."
