@@ -1,5 +1,5 @@
 // A series' spread is a sum of squares, so it's 0 only if all the values are equal.
-part of sliding
+part of statistics
 
 // The sum of the squared distances from `center` to each of the first `count` values.
 spec fn squares_from(xs: [Int], count: Int, center: Int) -> Int {
