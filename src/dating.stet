@@ -3,8 +3,9 @@ import ./judging { in_range, is_ranked, judge, judge_member, ranking }
 import ./legacy { Legacy }
 import ./outcomes { Outcome }
 import ./series { Series }
-import ./sliding { Chronology, Match, can_be_scored, outer_correlation, outer_r, slide }
+import ./sliding { Chronology, Match, can_be_scored, slide }
 import ./slips { find_slip, has_slip, is_slip }
+import ./stretches { outer_correlation, outer_r }
 import ./years { YearRange, all_years, is_within }
 
 // A second core in a timber's file only adds years to the first one's match. So this many of the

@@ -1,8 +1,6 @@
 // Slides a timber along a reference chronology, and scores each position.
 import ./series { Series }
-import ./statistics {
-  correlation, pearson, pearson_if_any, places, ranks, running_correlations, t_value, varies,
-}
+import ./statistics { correlation, pearson, places, ranks, t_value, varies }
 
 // Years are numbered as astronomers do, so 1 BC is year 0.
 pub data Chronology { first_year: i32, series: Series }
@@ -109,9 +107,9 @@ pub spec fn can_be_scored(timber: Series, reference: Chronology, year: Int) -> B
 }
 
 // The years that a timber and a reference share: where they start in each, and how many they are.
-data Overlap { in_timber: Int, in_reference: Int, size: Int }
+pub data Overlap { in_timber: Int, in_reference: Int, size: Int }
 
-fn overlap_at(timber: Series, reference: Chronology, outermost_year: Int) -> Overlap {
+pub fn overlap_at(timber: Series, reference: Chronology, outermost_year: Int) -> Overlap {
   // Counting back from the outermost ring, the first shared ring grew in the first shared year.
   claim outermost_year - (timber.widths.size - 1 - result.in_timber)
     == reference.first_year + result.in_reference
@@ -127,54 +125,6 @@ fn overlap_at(timber: Series, reference: Chronology, outermost_year: Int) -> Ove
 
 fn Overlap.correlate(self, timber: [Int], reference: [Int]) -> F64? {
   correlation(timber[@in_timber..][..@size], reference[@in_reference..][..@size])
-}
-
-// Pearson's r of the outer `rings` shared rings, if there are that many and both sides vary.
-pub spec fn outer_r(timber: Series, reference: Chronology, year: Int, rings: Int) -> F64? {
-  opaque
-  last_year = reference.first_year + reference.series.indices.size - 1
-  xs = shared(timber.indices, year, reference.series.indices, last_year)
-  ys = shared(reference.series.indices, last_year, timber.indices, year)
-  if not 0 <= rings <= min(xs.size, ys.size) { return none }
-  pearson_if_any(xs[xs.size - rings..], ys[ys.size - rings..])
-}
-
-pub fn outer_correlation(timber: Series, reference: Chronology, year: Int, rings: Size) -> F64? {
-  claim identical(result, outer_r(timber, reference, year, rings))
-
-  overlap = overlap_at(timber, reference, year)
-  if overlap.size < rings { return none }
-  inner = overlap.size - rings
-  correlation(
-    timber.indices[overlap.in_timber + inner..][..rings],
-    reference.series.indices[overlap.in_reference + inner..][..rings],
-  )
-}
-
-// The t-value of the outer `rings` shared rings, if there are that many and both sides vary.
-pub spec fn outer_t(timber: Series, reference: Chronology, year: Int, rings: Int) -> F64? {
-  opaque
-  last_year = reference.first_year + reference.series.indices.size - 1
-  xs = shared(timber.indices, year, reference.series.indices, last_year).reversed()
-  ys = shared(reference.series.indices, last_year, timber.indices, year).reversed()
-  if not 0 <= rings <= min(xs.size, ys.size) { return none }
-  t_value(try pearson_if_any(xs[..rings], ys[..rings]), rings)
-}
-
-// For each n, the t-value of just the outer n shared rings, or none if either side doesn't vary.
-pub fn outer_t_values(timber: Series, reference: Chronology, year: Int) -> List<F64?> {
-  claim result.size == max(years_in_common(timber, reference, year), 0) + 1
-  claim every rings in 0..result.size {
-    identical(result[rings], outer_t(timber, reference, year, rings))
-  }
-
-  overlap = overlap_at(timber, reference, year)
-  if overlap.size <= 0 { return [none] }
-  correlations = running_correlations(
-    timber.indices[overlap.in_timber..][..overlap.size].reversed(),
-    reference.series.indices[overlap.in_reference..][..overlap.size].reversed(),
-  )
-  List.filled_by(correlations.size, rings => t_value(try correlations[rings], rings))
 }
 
 fn score(value: F64) -> Score {

@@ -1,10 +1,11 @@
 // Looks for rings that were missed, or counted twice, in the outer part of a timber. The rings
 // inside them can still give a convincing match, whose year is then wrong for the outermost ring.
 import ./series { Series }
-import ./sliding { Chronology, outer_t, outer_t_values, years_in_common }
+import ./sliding { Chronology, years_in_common }
+import ./stretches { outer_t, outer_t_values }
 
 // This is lower than a date needs, since few years are tried, and a slip only withholds a date.
-const min_t = 3.5
+const min_slip_t = 3.5
 const min_stretch = 15
 const stretch_step = 5
 const max_shift = 10
@@ -54,7 +55,7 @@ pub fn find_slip(timber: Series, reference: Chronology, year: Int) -> Slip? {
   claim if result is none { not has_slip(timber, reference, year) }
 
   in_place = outer_t_values(timber, reference, year)
-  var slip: Slip? = none, highest = min_t
+  var slip: Slip? = none, highest = min_slip_t
   for shift in -max_shift..=max_shift {
     invariant if slip is some(found) { is_slip(timber, reference, year, found.year, found.rings) }
     invariant if slip is none {
