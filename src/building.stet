@@ -1,8 +1,9 @@
 // Dates a group of a building's timbers, first by its mean and then one timber at a time.
-import ./dating { Finding, date, date_member, outer_rings_fit }
+import ./dating { Finding, date, date_member }
 import ./groups { Group, Member }
 import ./legacy { Legacy }
 import ./outcomes { Outcome }
+import ./outer_fit { outer_rings_fit }
 import ./series { Series }
 import ./sliding { Chronology }
 import ./years { YearRange, all_years, is_within }

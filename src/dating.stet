@@ -2,23 +2,13 @@
 import ./judging { in_range, is_ranked, judge, judge_member, ranking }
 import ./legacy { Legacy }
 import ./outcomes { Outcome }
+import ./outer_fit { is_ill_fitting, outer_rings_fit }
 import ./series { Series }
 import ./sliding { Chronology, Match, can_be_scored, slide }
 import ./slips { find_slip, has_slip, is_slip }
-import ./stretches { outer_correlation, outer_r }
 import ./years { YearRange, all_years, is_within }
 
-// A second core in a timber's file only adds years to the first one's match. So this many of the
-// overlap's outermost rings have to follow the reference by themselves, if only loosely.
-pub const outer_rings = 40
-const min_outer_r = 0.1
-
 pub data Finding { outcome: Outcome, ranked: List<Match> }
-
-// README.md's rule, with its own figures: the last 40 rings compared follow the reference.
-pub spec fn outer_rings_fit(timber: Series, reference: Chronology, year: Int) -> Bool {
-  outer_r(timber, reference, year, 40) is some(r) and r >= 0.1
-}
 
 // What the scores alone said, before `confirm` checked a match that had won.
 spec fn before_checks(outcome: Outcome) -> Outcome {
@@ -130,8 +120,7 @@ pub fn date_member(
 // may have been published even if it's outside.
 fn confirm(timber: Series, reference: Chronology, best: Match) -> Outcome {
   if find_slip(timber, reference, best.year) is some(slip) { return :undated(:slipped(best, slip)) }
-  outer_fit = outer_correlation(timber, reference, best.year, outer_rings)
-  if not (outer_fit is some(r) and r >= min_outer_r) { return :undated(:ill_fitting(best)) }
+  if is_ill_fitting(timber, reference, best.year) { return :undated(:ill_fitting(best)) }
   year = old_year(timber, reference)
   if year == best.year { :dated(best) } else { :undated(:disputed(best, year)) }
 }

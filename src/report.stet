@@ -1,9 +1,10 @@
 // Words a finding for the dater.
 import unicode
 import ./building { Answer, GroupFinding }
-import ./dating { Finding, outer_rings }
+import ./dating { Finding }
 import ./judging { min_rank_t, min_t, near_tie_percent }
 import ./outcomes { Doubt, Outcome }
+import ./outer_fit { outer_rings }
 import ./series { Series }
 import ./sliding { Chronology, Match, min_overlap }
 import ./years { YearRange, all_years }
