@@ -6,18 +6,14 @@ import ./outcomes { Outcome }
 import ./outer_fit { outer_rings_fit }
 import ./series { Series }
 import ./sliding { Chronology }
-import ./years { YearRange, all_years, is_within }
+import ./years { YearRange, is_within }
 
 pub data Answer { member: Member, outcome: Outcome }
 
 // The answers are in the order of the group's members.
 pub data GroupFinding { group: Group, mean: Finding, answers: List<Answer> }
 
-pub fn date_group(
-  take group: Group,
-  reference: Chronology,
-  range: YearRange = all_years,
-) -> GroupFinding {
+pub fn date_group(take group: Group, reference: Chronology, range: YearRange) -> GroupFinding {
   // Each member gets one answer.
   claim identical(result.group, group) and result.answers.size == group.members.size
   claim every at, answer in result.answers { identical(answer.member, group.members[at]) }

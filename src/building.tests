@@ -3,6 +3,7 @@ import ./legacy { Legacy }
 import ./made_up { chronology, reference_first_year, reference_widths, stand_widths }
 import ./series { Series }
 import ./sliding { Match }
+import ./years { all_years }
 
 // Six timbers of 60 to 129 rings, which end from 1450 to 1475. Each is named for its true year.
 fn building(forest: Int) -> List<Timber> {
@@ -34,7 +35,8 @@ test "a dated group gives true years to timbers that are too weak alone" {
     }
   }
 
-  expect building(2).count(timber => date(timber.series, reference).outcome is :dated(_)) == 1
+  expect building(2).count(timber => date(timber.series, reference, all_years).outcome is :dated(_))
+    == 1
 }
 
 test "dated members have the old module's years, which are as far apart as in the mean" {
@@ -49,7 +51,7 @@ test "dated members have the old module's years, which are as far apart as in th
       for answer in finding.answers {
         timber = answer.member.timber.series
         :dated(mean) = finding.mean.outcome else {
-          expect answer.outcome == date(timber, reference).outcome
+          expect answer.outcome == date(timber, reference, all_years).outcome
           in_undated_groups += 1
           continue
         }

@@ -6,7 +6,7 @@ import ./outer_fit { is_ill_fitting, outer_rings_fit }
 import ./series { Series }
 import ./sliding { Chronology, Match, can_be_scored, slide }
 import ./slips { find_slip, has_slip, is_slip }
-import ./years { YearRange, all_years, is_within }
+import ./years { YearRange, is_within }
 
 pub data Finding { outcome: Outcome, ranked: List<Match> }
 
@@ -18,7 +18,7 @@ spec fn before_checks(outcome: Outcome) -> Outcome {
   }
 }
 
-pub fn date(timber: Series, reference: Chronology, range: YearRange = all_years) -> Finding {
+pub fn date(timber: Series, reference: Chronology, range: YearRange) -> Finding {
   claim if result.outcome is :dated(best) { is_within(best.year, range) }
 
   // No year is given unless it was judged the winner, and the old module gives it too.
@@ -83,7 +83,7 @@ pub fn date_member(
   timber: Series,
   reference: Chronology,
   group_year: Int,
-  range: YearRange = all_years,
+  range: YearRange,
 ) -> Outcome {
   claim if not is_within(group_year, range) { result == :undated(:outside_range(group_year)) }
 

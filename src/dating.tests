@@ -2,6 +2,7 @@ import ./legacy { OldDate }
 import ./made_up { chronology, reference_first_year, reference_widths, timber_widths }
 import ./series { Width }
 import ./slips { Slip }
+import ./years { all_years }
 
 pub fn outcome_of(timber: [Width], reference: [Width], range: YearRange = all_years) -> Outcome {
   date(Series.detrend(timber), chronology(reference), range).outcome
@@ -199,7 +200,7 @@ test "a range keeps its years' scores and any date in it, and gives no year but 
   (from, to) = (1400 + Int(start), 1400 + Int(start) + Int(length))
   timber = Series.detrend(timber_widths(forest, 1450, 100, noise: 0.3))
   reference = chronology(reference_widths(forest))
-  unlimited = date(timber, reference)
+  unlimited = date(timber, reference, all_years)
   limited = date(timber, reference, YearRange { from: i32(from), to: i32(to) })
   expect limited.ranked == unlimited.ranked.filter(found => from <= found.year <= to)
   if unlimited.outcome is :dated(best) and from <= best.year <= to {
@@ -213,7 +214,7 @@ test "a range keeps its years' scores and any date in it, and gives no year but 
 }
 
 pub fn member_outcome(timber: [Width], group_year: Int) -> Outcome {
-  date_member(Series.detrend(timber), chronology(reference_widths(1)), group_year)
+  date_member(Series.detrend(timber), chronology(reference_widths(1)), group_year, all_years)
 }
 
 test "a timber that's too weak alone gets its group's year, if that's its own best match" {
@@ -229,7 +230,7 @@ test "a member that's too weak alone is still checked for a miscount" {
   timber = widths[..55] + widths[56..]
   reference = reference_widths(2)
   expect outcome_of(timber, reference) is :undated(:weak(Match { year: 1449, .. }))
-  expect date_member(Series.detrend(timber), chronology(reference), 1449)
+  expect date_member(Series.detrend(timber), chronology(reference), 1449, all_years)
     is :undated(:slipped(_, Slip { year: 1450, .. }))
 }
 

@@ -2,6 +2,7 @@
 import ./dating { date }
 import ./series { BadSeries, Series, Width }
 import ./sliding { Chronology, Match, Score }
+import ./years { all_years }
 
 pub data Timber { name: Text, series: Series }
 
@@ -57,11 +58,12 @@ fn Group.grow(edit self, edit remaining: List<Timber>) {
   }
 
   loop {
-    // With this first year, a date is the ring of the mean where a timber ends.
+    // With this first year, a date is the ring of the mean where a timber ends. The dater's range
+    // is in calendar years, so it doesn't apply here.
     mean = Chronology { first_year: 1, series: copy @mean }
     var winner: (Int, Match)? = none, miscounted = List<Text>()
     for at, timber in remaining {
-      match date(timber.series, mean).outcome {
+      match date(timber.series, mean, all_years).outcome {
         :dated(found) => if not (winner is some((_, best)) and best.t >= found.t) {
           winner = (at, found)
         }

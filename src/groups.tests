@@ -109,8 +109,11 @@ test "a timber doesn't join where its outer rings don't fit, and isn't listed as
     timber_of("a", stand_widths(1, 1, 1500, 200)),
     timber_of("b", stand_widths(1, 2, 1450, 120) + stand_widths(1, 3, 1450, 40)),
   ]
-  expect date(timbers[1].series, Chronology { first_year: 1301, series: timbers[0].series }).outcome
-    is :undated(:ill_fitting(Match { year: 1490, .. }))
+  expect date(
+    timbers[1].series,
+    Chronology { first_year: 1301, series: timbers[0].series },
+    all_years,
+  ).outcome is :undated(:ill_fitting(Match { year: 1490, .. }))
   groups = form_groups(timbers)
   expect names(groups) == ["a", "b"] and groups[0].kept_out.is_empty()
 }
@@ -158,7 +161,7 @@ fn plain_groups(timbers: [Timber], edit cleared: Int) -> List<Group> {
       placed.add(members[members.size - 1].timber.name)
       var passed = List<PlainMember>()
       for timber in timbers.filter(timber => not placed.has(timber.name)) {
-        outcome = date(timber.series, plain_mean(members)).outcome
+        outcome = date(timber.series, plain_mean(members), all_years).outcome
         if is_miscounted.get(timber.name) == true and outcome is not :undated(:slipped(_, _)) {
           cleared += 1
         }

@@ -1,7 +1,7 @@
 // Decides whether the matches give a date. README.md explains the thresholds.
 import ./outcomes { Outcome }
 import ./sliding { Match, Score, is_in_year_order, min_overlap }
-import ./years { YearRange, all_years, is_within }
+import ./years { YearRange, is_within }
 
 pub const min_t: Score = 6.0
 pub const min_rank_t: Score = 5.0
@@ -46,7 +46,7 @@ spec fn scores_highest(best: Match, matches: [Match], range: YearRange) -> Bool 
 }
 
 // `matches` includes the years outside the range, since one of them may be a longer rival.
-pub fn judge(matches: [Match], range: YearRange = all_years) -> Outcome {
+pub fn judge(matches: [Match], range: YearRange) -> Outcome {
   // A match gives the date if it clearly wins, and not otherwise.
   claim if result is :dated(best) { matches.has(best) and convinces(best) }
   claim if result is :dated(best) {
@@ -104,7 +104,7 @@ pub fn judge(matches: [Match], range: YearRange = all_years) -> Outcome {
 
 // Judges a member of a dated group, which gives it `group_year`. The group makes up for weak
 // evidence and settles a near tie, but only for the member's own best match.
-pub fn judge_member(matches: [Match], group_year: Int, range: YearRange = all_years) -> Outcome {
+pub fn judge_member(matches: [Match], group_year: Int, range: YearRange) -> Outcome {
   // A year that's outside the range comes before any other reason.
   claim (result is :undated(:outside_range(_))) == not is_within(group_year, range)
 

@@ -4,7 +4,7 @@ import ./made_up { chronology, reference_first_year, reference_widths, timber_wi
 import ./plain
 import ./series { Width }
 import ./sliding { Match }
-import ./years { YearRange }
+import ./years { YearRange, all_years }
 
 // A timber of 1450, and then another core of its outer rings.
 fn two_cores(forest: Int, second: Size) -> List<Width> {
@@ -32,7 +32,7 @@ test "a winner is withheld just if the plain version finds that its outer rings 
     }
 
     timber = Series.detrend(two_cores(forest, 20 + forest % 41))
-    outcome = date(timber, reference).outcome
+    outcome = date(timber, reference, all_years).outcome
     if outcome is :dated(best) {
       expect plainly_fits(timber, reference, best.year)
       dated += 1
@@ -57,7 +57,8 @@ test "outer rings that don't fit are blamed after a miscount, and before the old
   miscounted = Series.detrend(widths[..150] + widths[151..])
   reference = chronology(reference_widths(1))
   expect not plainly_fits(miscounted, reference, 1449)
-  expect date(miscounted, reference).outcome is :undated(:slipped(Match { year: 1449, .. }, _))
+  expect date(miscounted, reference, all_years).outcome
+    is :undated(:slipped(Match { year: 1449, .. }, _))
   expect outcome_of(two_cores(1, 35), reference_widths(1))
     is :undated(:ill_fitting(Match { year: 1485, .. }))
   expect Legacy.date never called

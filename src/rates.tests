@@ -2,15 +2,12 @@
 // core, for sound timbers, and for a building's timbers, alone and together.
 import random
 import ./building { date_group }
-import ./dating { date }
+import ./dating { date, outcome_of }
 import ./groups { Timber, form_groups }
 import ./made_up { chronology, reference_widths, stand_widths, timber_widths }
 import ./outcomes { Outcome }
-import ./series { Series, Width }
-
-fn outcome_in(forest: Int, timber: [Width]) -> Outcome {
-  date(Series.detrend(timber), chronology(reference_widths(forest))).outcome
-}
+import ./series { Series }
+import ./years { all_years }
 
 test "missed rings give a wrong date just as often as README.md says" {
   set_time_limit(120s)
@@ -30,7 +27,8 @@ test "missed rings give a wrong date just as often as README.md says" {
   for forest in 0..300 {
     timber = timber_widths(forest, 1450, 150, noise: 0.2)
     miscounted = timber[..150 - rings_beyond - missed] + timber[150 - rings_beyond..]
-    if outcome_in(forest, miscounted) is :dated(best) and best.year != 1450 { wrong += 1 }
+    outcome = outcome_of(miscounted, reference_widths(forest))
+    if outcome is :dated(best) and best.year != 1450 { wrong += 1 }
   }
 
   expect wrong == expected
@@ -51,7 +49,7 @@ test "a second core gets a wrong date, or is caught, just as often as README.md 
   for forest in 0..300 {
     widths =
       timber_widths(forest, 1450, 150, noise: 0.2) + timber_widths(forest, 1450, second, noise: 0.2)
-    outcome = outcome_in(forest, widths)
+    outcome = outcome_of(widths, reference_widths(forest))
     if outcome is :dated(best) and best.year != 1450 { wrong += 1 }
     if outcome is :undated(:ill_fitting(_)) { caught += 1 }
   }
@@ -64,7 +62,7 @@ test "sound timbers lose their dates to their outer rings just as often as READM
   (noise, expected) = each((0.2, [2991, 0]), (0.3, [2577, 6]))
   var kept = 0, lost = 0
   for forest in 0..3000 {
-    outcome = outcome_in(forest, timber_widths(forest, 1450, 150, noise))
+    outcome = outcome_of(timber_widths(forest, 1450, 150, noise), reference_widths(forest))
     if outcome is :dated(best) and best.year == 1450 { kept += 1 }
     if outcome is :undated(:ill_fitting(_)) { lost += 1 }
   }
@@ -120,11 +118,11 @@ fn measure(flaw: Flaw) -> ([Int; 4], [Int; 4]) {
     timbers =
       List.filled_by(6, tree => Timber { name: "{tree}", series: Series.detrend(widths[tree]) })
     for group in form_groups(timbers) {
-      for answer in date_group(group, reference).answers {
+      for answer in date_group(group, reference, all_years).answers {
         tree = answer.member.timber.name.to_int() else panic("timbers are named by number")
         true_year: Int? = if flaw is :other_forest { none } else { last_years[tree] }
         edit tally = if miscount?.0 == tree { miscounted } else { rest }
-        tally.alone.count(date(timbers[tree].series, reference).outcome, true_year)
+        tally.alone.count(date(timbers[tree].series, reference, all_years).outcome, true_year)
         tally.together.count(answer.outcome, true_year)
       }
     }

@@ -7,16 +7,11 @@ import ./outcomes { Doubt, Outcome }
 import ./outer_fit { outer_rings }
 import ./series { Series }
 import ./sliding { Chronology, Match, min_overlap }
-import ./years { YearRange, all_years }
+import ./years { YearRange }
 
 const rivals_shown = 4
 
-pub fn report(
-  timber: Series,
-  reference: Chronology,
-  finding: Finding,
-  range: YearRange = all_years,
-) -> Text {
+pub fn report(timber: Series, reference: Chronology, finding: Finding, range: YearRange) -> Text {
   // The table has the best match and the next four, or as many as there are.
   claim before table_of(shown) { shown == finding.ranked[..min(5, finding.ranked.size)] }
   claim if not finding.ranked.is_empty() { table_of called }
@@ -38,11 +33,7 @@ pub fn report(
 }
 
 // Each group has a block, with a blank line between blocks.
-pub fn building_report(
-  findings: [GroupFinding],
-  reference: Chronology,
-  range: YearRange = all_years,
-) -> Text {
+pub fn building_report(findings: [GroupFinding], reference: Chronology, range: YearRange) -> Text {
   var text = ""
   for at, finding in findings {
     if at > 0 { text.add("\n") }

@@ -1,6 +1,7 @@
 import ./groups { Group, Member, Timber }
 import ./series { Width }
 import ./slips { Slip }
+import ./years { all_years }
 
 const best = Match { year: 1450, overlap: 60, r: 0.8, t: 10.15, rank_t: 4.5 }
 const rival = Match { year: -12, overlap: 140, r: 0.55, t: 7.73, rank_t: 7.0 }
@@ -52,7 +53,7 @@ fn reference_until(last_year: Int) -> Chronology {
 // The report on a timber of 2,000 rings, against a reference of 100 years.
 fn report_lines(outcome: Outcome, last_year: Int) -> List<Text> {
   finding = Finding { outcome, ranked: [best] }
-  report(flat(2000), reference_until(last_year), finding).lines().map(line => "{line}")
+  report(flat(2000), reference_until(last_year), finding, all_years).lines().map(line => "{line}")
 }
 
 test "a date says how many rings lie past the reference's end, just when some do" (
@@ -146,6 +147,6 @@ test "a block has the mean's report, the members and those kept out, and a blank
     a is kept out: it or the group may be miscounted.
     b is kept out: it or the group may be miscounted.
     """
-  expect building_report([finding, finding], reference_until(1440))
+  expect building_report([finding, finding], reference_until(1440), all_years)
     == "Group 1\n{block}\n\nGroup 2\n{block}\n"
 }
