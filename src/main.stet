@@ -70,71 +70,58 @@ fn in_name_order(files: [cli.File]) -> List<cli.File> {
   sorted
 }
 
-// A copy would join its original, and their mean could get a date that neither gets alone. Of
-// several pairs, this names the first file that has a copy, and the first of its copies.
-fn refuse_copies(files: [cli.File], widths: [List<Width>]) {
-  claim succeeds == every first in 0..widths.size {
-    every second in first + 1..widths.size { widths[first] != widths[second] }
+// A timber's file, and the widths that were read from it.
+data MeasuredTimber { file: cli.File, widths: List<Width> }
+
+fn read_timber(file: cli.File) -> MeasuredTimber {
+  MeasuredTimber { file, widths: read_file(file, input.parse_timber) }
+}
+
+fn detrend_timbers(timbers: [MeasuredTimber]) -> List<Timber> {
+  // Detrending keeps the widths, so it can't make a copy.
+  claim if succeeds {
+    identical(result.map(timber => timber.series.widths), timbers.map(timber => timber.widths))
   }
 
-  for first in 0..widths.size {
-    for second in first + 1..widths.size {
-      if widths[first] == widths[second] {
-        fail Failure {
-          status: :bad_input,
-          message: "{files[first]} and {files[second]}: their widths are the same",
-        }
+  timbers.map(timber => Timber {
+    name: timber.file.text(),
+    series: detrend(timber.file, timber.widths),
+  })
+}
+
+spec fn has_no_copies(widths: [List<Width>]) -> Bool {
+  every first in 0..widths.size {
+    every second in first + 1..widths.size { widths[first] != widths[second] }
+  }
+}
+
+// No timber counts twice in a report, whose groups have each of these timbers just once.
+claim before form_groups(timbers) { has_no_copies(timbers.map(timber => timber.series.widths)) }
+
+// A copy would join its original, and their mean could get a date that neither gets alone. Of
+// several pairs, this names the first file that has a copy, and the first of its copies.
+fn refuse_copies(timbers: [MeasuredTimber]) {
+  claim succeeds == has_no_copies(timbers.map(timber => timber.widths))
+
+  for at, timber in timbers {
+    if timbers[at + 1..].first_where(later => later.widths == timber.widths) is some(twin) {
+      fail Failure {
+        status: :bad_input,
+        message: "{timber.file} and {twin.file}: their widths are the same",
       }
     }
   }
 }
 
-// No timber counts twice in a report, whose groups have each of these timbers just once.
-claim before form_groups(timbers) {
-  every later in 0..timbers.size {
-    every earlier in 0..later {
-      timbers[earlier].series.widths != timbers[later].series.widths
-    }
-  }
-}
-
-fn run(options: Options) -> Status {
-  files = in_name_order(options.timbers)
-  widths = files.map(file => read_file(file, input.parse_timber))
+// The order of these steps decides which of several faults is reported: a bad file, then copies,
+// and then an impossible series.
+fn load(options: Options) -> (List<Timber>, Chronology) {
+  measured = in_name_order(options.timbers).map(file => read_timber(file))
   listed = read_file(options.reference, input.parse_reference)
-  refuse_copies(files, widths)
-  timbers = List.filled_by(files.size, at => Timber {
-    name: files[at].text(),
-    series: detrend(files[at], widths[at]),
-  })
-
-  // Detrending keeps the widths that were compared, so there are still no copies.
-  prove timbers.size == widths.size
-  prove every at in 0..timbers.size { identical(timbers[at].series.widths, widths[at]) }
-  prove every later in 0..timbers.size {
-    every earlier in 0..later {
-      timbers[earlier].series.widths != timbers[later].series.widths
-    }
-  }
-
-  reference = Chronology {
-    first_year: listed.first_year,
-    series: detrend(options.reference, listed.widths),
-  }
-
-  range = YearRange { from: options.from, to: options.to }
-  (text, status) = if timbers is [timber] {
-    date_alone(timber.series, reference, range)
-  } else {
-    date_together(timbers, reference, range)
-  }
-
-  // A name that isn't UTF-8 is printed as it was given too.
-  io.write_stdout(system.raw_name_bytes(text)) catch e {
-    fail Failure { status: :output_lost, message: "the output is incomplete: {e}" }
-  }
-
-  status
+  refuse_copies(measured)
+  timbers = detrend_timbers(measured)
+  series = detrend(options.reference, listed.widths)
+  (timbers, Chronology { first_year: listed.first_year, series })
 }
 
 fn date_alone(timber: Series, reference: Chronology, range: YearRange) -> (Text, Status) {
@@ -158,6 +145,26 @@ fn date_together(
   findings = formed.map(group => date_group(group, reference, range))
   is_all_dated = findings.all(finding => finding.dates_every_member())
   (building_report(findings, reference, range), if is_all_dated { :dated } else { :undated })
+}
+
+fn print_report(text: Str) {
+  // A name that isn't UTF-8 is printed as it was given too.
+  io.write_stdout(system.raw_name_bytes(text)) catch e {
+    fail Failure { status: :output_lost, message: "the output is incomplete: {e}" }
+  }
+}
+
+fn run(options: Options) -> Status {
+  (timbers, reference) = load(options)
+  range = YearRange { from: options.from, to: options.to }
+  (text, status) = if timbers is [timber] {
+    date_alone(timber.series, reference, range)
+  } else {
+    date_together(timbers, reference, range)
+  }
+
+  print_report(text)
+  status
 }
 
 fn main() -> u8 {
