@@ -8,13 +8,19 @@ pub type Problem =
   | not_a_width
   | unclear_comment
   | blank_among_widths
-  | padded_start
-  | padded_reference_end
-  | padding_or_end_mark
   | not_a_year_and_width
   | out_of_sequence(year: Int, expected: Int)
+  | bad_end(BadEnd)
+
+// A first or last width that may be padding or an end mark, and so no ring at all.
+pub type BadEnd = first_is_zero | last_is_zero | last_is_zero_or_end_mark
 
 pub type BadInput = no_rings | bad_line(number: Int, problem: Problem)
+
+type FileKind = timber | reference
+
+// A width, and the line that it was read from.
+type Ring { width: Width, line: read Line }
 
 const tucson_end_mark = "999"
 
@@ -38,11 +44,22 @@ pub fn parse_timber(text: Str) -> List<Width> {
   }
 
   lines = numbered_lines(text)
+  rings = timber_rings(lines)
+  check_ends(rings, :timber)
+  rings.map(ring => ring.width)
+}
+
+// Fails at the first line that can't be read, or that may stand for a lost ring.
+fn timber_rings(lines: [Line]) -> List<Ring> {
   outermost = lines.find_last_where(line => line.width() is not none)
-  var widths = List<Width>()
+  var rings = List<Ring>()
   for at, line in lines {
-    invariant widths == lines[..at].filter_map(done => done.width())
-    invariant has_width_before(lines, at) == not widths.is_empty()
+    invariant rings.map(ring => ring.width) == lines[..at].filter_map(done => done.width())
+    invariant has_width_before(lines, at) == not rings.is_empty()
+    invariant if outermost is some(end) and end < at {
+      rings.last() is some(ring) and ring.line.text == lines[end].text
+    }
+
     invariant every done in 0..at {
       if has_width_before(lines, done) and outermost is some(end) and done < end {
         is_ring_or_comment(lines[done])
@@ -50,29 +67,24 @@ pub fn parse_timber(text: Str) -> List<Width> {
     }
 
     if line.width() is some(width) {
-      widths.push(width)
+      rings.push(Ring { width, line })
     } else if not line.words().is_empty() {
       fail line.error(:not_a_width)
-    } else if not widths.is_empty() {  // Before the first width, a lost ring can't move the date.
-      // A spreadsheet writes nothing, or #N/A, #DIV/0! or the like, where it has no number.
-      match line.text.words().first() {
-        none => if outermost is some(end) and at < end { fail line.error(:blank_among_widths) }
-        some(word) => if word != "#" { fail line.error(:unclear_comment) }
-      }
+    } else if not rings.is_empty() {  // Before the first width, a lost ring can't move the date.
+      refuse_gap(line, is_among_widths: outermost is some(end) and at < end)
     }
   }
 
-  last_line = lines[outermost else fail BadInput.no_rings]
-  if widths.first() == 0.0 {
-    first_line = lines.first_where(line => line.width() is not none) else panic("a width was read")
-    fail first_line.error(:padded_start)
-  }
+  rings
+}
 
-  if widths.last() == 0.0 or last_line.words() == [tucson_end_mark] {
-    fail last_line.error(:padding_or_end_mark)
+// Judges a line that's blank or only a comment. A spreadsheet writes nothing, or #N/A, #DIV/0! or
+// the like, where it has no number.
+fn refuse_gap(line: Line, is_among_widths: Bool) {
+  match line.text.words().first() {
+    none => if is_among_widths { fail line.error(:blank_among_widths) }
+    some(word) => if word != "#" { fail line.error(:unclear_comment) }
   }
-
-  widths
 }
 
 // Each line between two widths is a width too, or a comment whose # stands alone.
@@ -102,23 +114,45 @@ pub fn parse_reference(text: Str) -> Reference {
   // It ends with one too, so no ring counts as checked against padding after it.
   claim if succeeds { result.widths.last() is some(width) and width > 0.0 }
 
-  lines = numbered_lines(text).filter(line => not line.words().is_empty())
-  var first_year: i32? = none, widths = List<Width>()
+  lines = numbered_lines(text)
+  var first_year: i32? = none, rings = List<Ring>()
   for line in lines {
-    (year, width) = parse_dated_width(line.words()) else fail line.error(:not_a_year_and_width)
+    words = line.words()
+    if words.is_empty() { continue }
+
+    (year, width) = parse_dated_width(words) else fail line.error(:not_a_year_and_width)
     if first_year is some(first) {
-      expected = Int(first) + widths.size
+      expected = Int(first) + rings.size
       if year != expected { fail line.error(:out_of_sequence(year, expected)) }
     } else {
       first_year = year
     }
 
-    widths.push(width)
+    rings.push(Ring { width, line })
   }
 
-  if widths.first() == 0.0 { fail lines[0].error(:padded_start) }
-  if widths.last() == 0.0 { fail lines[lines.size - 1].error(:padded_reference_end) }
-  Reference { first_year: first_year else fail BadInput.no_rings, widths }
+  check_ends(rings, :reference)
+  Reference {
+    first_year: first_year else fail BadInput.no_rings,
+    widths: rings.map(ring => ring.width),
+  }
+}
+
+// A 0 at either end of either file is taken for padding, but only a timber's last 999 for an end
+// mark. This is called once every line has been read, so that any other bad line is named first.
+fn check_ends(rings: [Ring], kind: FileKind) {
+  if rings.is_empty() { fail BadInput.no_rings }
+
+  first = rings[0]
+  if first.width == 0.0 { fail first.line.error(:bad_end(:first_is_zero)) }
+
+  last = rings[rings.size - 1]
+  match kind {
+    :reference => if last.width == 0.0 { fail last.line.error(:bad_end(:last_is_zero)) }
+    :timber => if last.width == 0.0 or last.line.words() == [tucson_end_mark] {
+      fail last.line.error(:bad_end(:last_is_zero_or_end_mark))
+    }
+  }
 }
 
 fn parse_width(word: Str) -> Width? { Width.of(try word.to_float()) }
@@ -177,19 +211,19 @@ pub BadInput is Shown {
         advice: LogLine = "Write 0 for an absent ring, or # to group rings"
         "line {number}: a blank line among the widths may be a lost ring. {advice}"
       }
-      :bad_line(number, :padded_start) =>
-        "line {number}: the first width can't be 0. Remove the padding"
-      :bad_line(number, :padded_reference_end) =>
-        "line {number}: the last width can't be 0. Remove the padding"
-      :bad_line(number, :padding_or_end_mark) => {
-        advice: LogLine =
-          "Remove the padding or the end mark, or write 999.0 for a ring that really is so wide"
-        "line {number}: the last width can't be 0 or 999. {advice}"
-      }
       :bad_line(number, :not_a_year_and_width) =>
         "line {number}: expected a year and then a width, of 0 or more"
       :bad_line(number, :out_of_sequence(year, expected)) =>
         "line {number}: expected the year {expected}, but found {year}"
+      :bad_line(number, :bad_end(:first_is_zero)) =>
+        "line {number}: the first width can't be 0. Remove the padding"
+      :bad_line(number, :bad_end(:last_is_zero)) =>
+        "line {number}: the last width can't be 0. Remove the padding"
+      :bad_line(number, :bad_end(:last_is_zero_or_end_mark)) => {
+        advice: LogLine =
+          "Remove the padding or the end mark, or write 999.0 for a ring that really is so wide"
+        "line {number}: the last width can't be 0 or 999. {advice}"
+      }
     }
   }
 }

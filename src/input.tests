@@ -10,10 +10,13 @@ test "widths read back as they were written" (first: Width, rest: List<Width>) {
   widths = [first] + rest
   timber = widths.map(width => "{width}").join("\n")
   if first == 0.0 {
-    expect parse_timber(timber) fails BadInput.bad_line(1, :padded_start)
+    expect parse_timber(timber) fails BadInput.bad_line(1, :bad_end(:first_is_zero))
     expect parse_timber("1.5\n{timber}\n1.5") == [1.5] + widths + [1.5]
   } else if widths.last() == 0.0 or widths.last() == 999.0 {
-    expect parse_timber(timber) fails BadInput.bad_line(widths.size, :padding_or_end_mark)
+    expect parse_timber(timber) fails BadInput.bad_line(
+      widths.size,
+      :bad_end(:last_is_zero_or_end_mark),
+    )
     expect parse_timber("{timber}\n1.5") == widths + [1.5]
   } else {
     expect parse_timber(timber) == widths
@@ -144,7 +147,7 @@ test "a last width is refused just if it's 0 or a bare 999, whatever follows it"
   word = each_spelling(number)
   timber = "# beam\n1.5\n {word}{each("", "\t\r\n", "#end", " # 7\n\n# end\n \n")}"
   if number == 0 or word == "999" {
-    expect parse_timber(timber) fails BadInput.bad_line(3, :padding_or_end_mark)
+    expect parse_timber(timber) fails BadInput.bad_line(3, :bad_end(:last_is_zero_or_end_mark))
   } else {
     expect parse_timber(timber) == [1.5, F64(number)]
   }
@@ -157,24 +160,30 @@ test "a first width is refused just if it's 0, whatever comes before it" {
   timber = "{heading}{word} # pith\n1.5"
   reference = "{heading}1200 {word}\n1201 1.5"
   if number == 0 {
-    expect parse_timber(timber) fails BadInput.bad_line(3, :padded_start)
-    expect parse_reference(reference) fails BadInput.bad_line(3, :padded_start)
+    expect parse_timber(timber) fails BadInput.bad_line(3, :bad_end(:first_is_zero))
+    expect parse_reference(reference) fails BadInput.bad_line(3, :bad_end(:first_is_zero))
   } else {
     expect parse_timber(timber) == [F64(number), 1.5]
     expect parse_reference(reference).widths == [F64(number), 1.5]
   }
 }
 
-expect parse_timber("1e-999\n1.5") fails BadInput.bad_line(1, :padded_start)
+expect parse_timber("1e-999\n1.5") fails BadInput.bad_line(1, :bad_end(:first_is_zero))
 
 test "any other bad line is named before the first width, and that before the last" {
   expect parse_timber("0\n1\nwide") fails BadInput.bad_line(3, :not_a_width)
   expect parse_timber("0\n\n1") fails BadInput.bad_line(2, :blank_among_widths)
   expect parse_timber("0\n1\n#N/A") fails BadInput.bad_line(3, :unclear_comment)
-  expect parse_timber(each("0", "0\n1\n0", "0\n1\n999")) fails BadInput.bad_line(1, :padded_start)
+  expect parse_timber(each("0", "0\n1\n0", "0\n1\n999")) fails BadInput.bad_line(
+    1,
+    :bad_end(:first_is_zero),
+  )
   expect parse_reference("1 0\n2 0\nwide") fails BadInput.bad_line(3, :not_a_year_and_width)
   expect parse_reference("1 0\n3 0") fails BadInput.bad_line(2, :out_of_sequence(3, 2))
-  expect parse_reference(each("1 0", "1 0\n2 1\n3 0")) fails BadInput.bad_line(1, :padded_start)
+  expect parse_reference(each("1 0", "1 0\n2 1\n3 0")) fails BadInput.bad_line(
+    1,
+    :bad_end(:first_is_zero),
+  )
 }
 
 test "a reference's last width is refused just if it's 0, whatever follows it" {
@@ -182,7 +191,7 @@ test "a reference's last width is refused just if it's 0, whatever follows it" {
   word = each_spelling(number)
   reference = "1200 1.5\n\n1201 {word}{each("", "\t\r\n", "#end", " # 7\n\n# end\n \n")}"
   if number == 0 {
-    expect parse_reference(reference) fails BadInput.bad_line(3, :padded_reference_end)
+    expect parse_reference(reference) fails BadInput.bad_line(3, :bad_end(:last_is_zero))
   } else {
     expect parse_reference(reference).widths == [1.5, F64(number)]
   }
