@@ -37,9 +37,10 @@
 - Of several faults, only the first in this order is reported:
   1. A bad range, a repeated option or a repeated name, before any file is read.
   2. A bad file. The timbers are read in byte order of their names, and the reference last. If a file
-     has several bad lines, the first is named.
-  3. Copies. The pair is the first name that has a copy, with the first of its copies, so a and d come
-     before b and c.
+     has several bad lines, the first is named. Its ends are judged only if it has no other bad line,
+     and its first width before its last.
+  3. Copies. Both are named: the first name in byte order that has a copy, and the first of its
+     copies. So a and d come before b and c.
   4. An impossible series from the old detrending. For a group's mean, its first timber is named.
 
 ### Scores
@@ -51,7 +52,6 @@
   correlation's, counts as 999.
 
 ### Reports
-- Nothing is added for missing sapwood or bark, so the year isn't necessarily that of the felling.
 - Of several outer stretches that fit another year better, the one with the highest t-value is named.
 - A member's "own best match" is the first row of the table that it would get alone. A member with no
   such row is undated because there's too little to compare, even in a dated group, unless that puts
